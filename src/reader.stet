@@ -1,0 +1,192 @@
+// Reads the description of a mechanism and its poses. README.md gives the format.
+import graph
+import unicode
+import ./fraction { Fraction }
+import ./mechanism { Axis, Description, Joint, Kind, Mechanism, Placement, Point, Pose }
+
+// Something that's wrong with a description. It has no line if it's about the whole of it.
+pub data Mistake { line: Int?, message: Text }
+
+type Line { number: Int, words: List<Text> }
+
+fn Line.mistake(self, take message: Text) -> Mistake { Mistake { line: @number, message } }
+
+const keywords: List<Text> = ["links", "hinge", "slider", "motors", "pose"]
+
+pub fn read(bytes: [u8]) -> Description {
+  lines = split_lines(bytes)
+  starts = pose_starts(lines)
+  mechanism = read_mechanism(lines[..starts.first() else lines.size])
+  if starts.is_empty() { fail Mistake { line: none, message: "there's no pose" } }
+
+  var poses = List<Pose>(), names = Set<Text>()
+  for index, start in starts {
+    heading = lines[start]
+    pose = read_pose(mechanism, heading, lines[start + 1..starts.get(index + 1) else lines.size])
+    if names.has(pose.name) { fail heading.mistake("there's already a pose {pose.name}") }
+    names.add(pose.name)
+    poses.push(pose)
+  }
+
+  Description { mechanism, poses }
+}
+
+// Leaves out comments and blank lines.
+fn split_lines(bytes: [u8]) -> List<Line> {
+  var lines = List<Line>(), number = 0
+  for raw in (bytes.strip_prefix("\u{feff}") else bytes).split('\n') {
+    number += 1
+    (content, _) = raw.cut('#')
+    text = content.utf8() else fail Mistake { line: number, message: "the line isn't UTF-8" }
+    line = Line { number, words: text.words().map(word => copy word) }
+    if line.words.any(word => word.char_list().any(letter => letter.is_unsafe_to_print())) {
+      fail line.mistake("the line has a control character")
+    }
+
+    if not line.words.is_empty() { lines.push(line) }
+  }
+
+  lines
+}
+
+fn pose_starts(lines: [Line]) -> List<Size> {
+  var starts = List<Size>()
+  for index, line in lines {
+    if line.words[0] == "pose" { starts.push(index) }
+  }
+
+  starts
+}
+
+// What has been declared so far, by name.
+type Parts { links: Map<Text, Link> = Map(), joints: Map<Text, Joint> = Map() }
+type Link { index: Size, line: Int }
+
+fn read_mechanism(lines: [Line]) -> Mechanism {
+  var parts = Parts {}
+  for line in lines {
+    match line.words {
+      ["links", _, ..] => for name in line.words[1..] { parts.add_link(line, name) }
+      ["motors", _, ..] => for name in line.words[1..] { parts.add_motor(line, name) }
+      ["hinge", name, from, to] => parts.add_joint(line, :hinge, name, from, to)
+      ["slider", name, from, to] => parts.add_joint(line, :slider, name, from, to)
+      else => fail line.mistake("expected {expected_declaration(line.words[0])}")
+    }
+  }
+
+  if parts.joints.is_empty() { fail Mistake { line: none, message: "there's no joint" } }
+  parts.check_connected()
+  Mechanism { links: parts.links.keys(), joints: parts.joints.values() }
+}
+
+table expected_declaration(first_word: Str) -> Str {
+  "links"  => "`links NAME...`"
+  "hinge"  => "`hinge NAME LINK LINK`"
+  "slider" => "`slider NAME LINK LINK`"
+  "motors" => "`motors JOINT...`"
+  else     => "links, hinge, slider, motors or pose"
+}
+
+fn Parts.add_link(edit self, line: Line, name: Str) {
+  check_name(line, name)
+  if @links.has(name) { fail line.mistake("there's already a link {name}") }
+  link = Link { index: @links.size, line: line.number }
+  @links[name] = link
+}
+
+fn Parts.add_joint(edit self, line: Line, kind: Kind, name: Str, from: Str, to: Str) {
+  check_name(line, name)
+  if @joints.has(name) { fail line.mistake("there's already a joint {name}") }
+  joint = Joint { name, kind, from: @link_index(line, from), to: @link_index(line, to) }
+  if joint.from == joint.to { fail line.mistake("{name} joins the link {from} to itself") }
+  @joints[name] = joint
+}
+
+fn Parts.link_index(self, line: Line, name: Str) -> Size {
+  link = @links.get(name) else fail line.mistake("there's no link {name} above this line")
+  link.index
+}
+
+fn Parts.add_motor(edit self, line: Line, name: Str) {
+  edit joint = @joints.get(name) else fail line.mistake("there's no joint {name} above this line")
+  if joint.is_motor { fail line.mistake("{name} already has a motor") }
+  joint.is_motor = true
+}
+
+// A loose link could drift while every joint stood still, so no verdict on it would be honest.
+fn Parts.check_connected(self) {
+  var groups = graph.UnionFind.new()
+  for _, joint in @joints { _ = groups.union(joint.from, joint.to) }
+  for name, link in @links {
+    if groups.find(link.index) != groups.find(0) {
+      fail Mistake { line: link.line, message: "no joints connect {name} to {@links.keys()[0]}" }
+    }
+  }
+}
+
+// Names are printed in formulas, where they mustn't look like numbers or operators.
+fn check_name(line: Line, name: Str) {
+  if keywords.has(name) {
+    fail line.mistake("{name} is a keyword, so it can't be a name")
+  }
+
+  letters = name.char_list()
+  is_name = unicode.is_letter(letters[0])
+    and letters.all(letter => unicode.is_letter(letter) or letter is '0'..='9' | '_' | '-')
+  if not is_name {
+    fail line.mistake("{name} isn't a name, which is a letter and then letters, digits, _ or -")
+  }
+}
+
+fn read_pose(mechanism: Mechanism, heading: Line, lines: [Line]) -> Pose {
+  name = heading.words[1..].join(" ")
+  if name.is_empty() { fail heading.mistake("expected `pose NAME`") }
+
+  kinds = Map.of(mechanism.joints, joint => (joint.name, joint.kind))
+  var placed = Map<Text, Placement>()
+  for line in lines {
+    joint = line.words[0]
+    if keywords.has(joint) {
+      fail line.mistake("`{joint}` has to come before the first pose")
+    }
+
+    kind = kinds.get(joint) else fail line.mistake("there's no joint {joint}")
+    if placed.has(joint) { fail line.mistake("this pose already places {joint}") }
+    placed[joint] = read_placement(line, kind)
+  }
+
+  placements = mechanism.joints.map(joint => {
+    placed.swap_remove(joint.name) else fail heading.mistake("this pose doesn't place {joint.name}")
+  })
+
+  Pose { name, placements }
+}
+
+fn read_placement(line: Line, kind: Kind) -> Placement {
+  match line.words {
+    [_, "at", _, _, _, "axis", _, _, _] => {
+      Placement { position: read_point(line, 2), axis: read_axis(line, 6) }
+    }
+    [_, "axis", _, _, _] if kind == :slider => {
+      Placement { position: List.filled(3, Fraction.zero()), axis: read_axis(line, 2) }
+    }
+    else => fail line.mistake("expected `{line.words[0]} {expected_placement(kind)}`")
+  }
+}
+
+table expected_placement(kind: Kind) -> Str {
+  :hinge  => "at X Y Z axis X Y Z"
+  :slider => "axis X Y Z"
+}
+
+// Reads the three numbers that begin at the word `start`.
+fn read_point(line: Line, start: Size) -> Point {
+  line.words[start..start + 3].map(word => {
+    fraction.parse(word) else fail line.mistake("{word} isn't a number such as 12, -0.25 or 3/4")
+  })
+}
+
+fn read_axis(line: Line, start: Size) -> Axis {
+  direction = fraction.whole_ratios(read_point(line, start))
+  Axis.of(direction) else fail line.mistake("the axis is zero, so it has no direction")
+}
