@@ -5,7 +5,7 @@
 import ./elimination { Equation }
 import ./fraction { Fraction }
 import ./integers
-import ./loops { Step }
+import ./loops { Loop, Step }
 import ./mechanism { Kind, Mechanism, Placement, Pose }
 
 // The six ways that one link can move against another. Going around a loop, the joints' motions
@@ -37,7 +37,7 @@ fn moment(placement: Placement) -> List<Fraction> {
 }
 
 // Returns an equation for each Direction, in order.
-pub fn loop_equations(mechanism: Mechanism, pose: Pose, steps: [Step]) -> List<Equation> {
+fn loop_equations(mechanism: Mechanism, pose: Pose, steps: [Step]) -> List<Equation> {
   twists = steps.map(step => {
     forward = twist(mechanism.joints[step.joint].kind, pose.placements[step.joint])
     if step.is_forward { forward } else { forward.map(part => part.neg()) }
@@ -49,4 +49,9 @@ pub fn loop_equations(mechanism: Mechanism, pose: Pose, steps: [Step]) -> List<E
     for index, step in steps { equation[step.joint] = coefficients[index] }
     equation
   })
+}
+
+// The equations of every loop, one loop after another.
+pub fn equations(mechanism: Mechanism, closed_loops: [Loop], pose: Pose) -> List<Equation> {
+  closed_loops.flat_map(steps => loop_equations(mechanism, pose, steps))
 }

@@ -1,0 +1,62 @@
+import ./loops
+import ./model
+import ./reader
+import ./velocity
+
+fn freedoms_of(text: Str) -> Freedoms {
+  description = reader.read(text)
+  mechanism = description.mechanism
+  solve(
+    mechanism.joints,
+    velocity.equations(mechanism, loops.find(mechanism), description.poses[0]),
+  )
+}
+
+// The crank is at the origin, the rocker turns about (4, 0), and the coupler joins B to C.
+fn four_bar(motors: Str, b: Str, c: Str) -> Text {
+  found = freedoms_of("""
+    links ground crank coupler rocker
+    hinge A ground crank
+    hinge B crank coupler
+    hinge C coupler rocker
+    hinge D ground rocker
+    motors {motors}
+    pose p
+    A at 0 0 0 axis 0 0 1
+    B at {b} 0 axis 0 0 1
+    C at {c} 0 axis 0 0 1
+    D at 4 0 0 axis 0 0 1
+    """)
+
+  redundant = found.is_redundant.count(is_redundant => is_redundant)
+  "{found.driven.size} driven, {found.held.size} held, {redundant} redundant"
+}
+
+test four_bar {
+  "A", "0 1", "4 1"   => "1 driven, 0 held, 3 redundant"
+  "A D", "0 1", "4 1" => "1 driven, 0 held, 3 redundant"
+  "A", "1 0", "5 0"   => "1 driven, 1 held, 4 redundant"
+  "A D", "1 0", "5 0" => "2 driven, 0 held, 4 redundant"
+  "A", "1 1", "3 3"   => "1 driven, 0 held, 3 redundant"
+  "D", "1 1", "3 3"   => "0 driven, 1 held, 3 redundant"
+}
+
+test "a pose that's off a singular one by a hair isn't singular" {
+  hair = "0.{"0".repeat(60)}1"
+  expect four_bar("A", "1 {hair}", "5 {hair}") == "1 driven, 0 held, 3 redundant"
+}
+
+test "the counts and the verdict match the model's" (seed: u64) {
+  sample = model.sample(seed)
+  found = freedoms_of(sample.description())
+  motion_count = sample.motion_count([])
+  held_count = sample.held_motion_count()
+  expect found.motions().size == motion_count
+  expect found.held.size == held_count
+  expect found.is_controlled() == (held_count == 0)
+
+  // A joint has five constraints, and each one that isn't redundant takes away a freedom.
+  effective = 6 * (sample.link_count - 1) - motion_count
+  expect found.is_redundant.count(is_redundant => is_redundant)
+    == 5 * sample.joints.size - effective
+}

@@ -1,0 +1,134 @@
+// A slow, plain model of a mechanism, which shares no code with the program and knows nothing of
+// loops. Its unknowns are each joint's rate and each link's velocity, and it states what a joint
+// allows at the joint's own position. It counts solutions modulo a large prime.
+import random
+
+pub data SampleJoint {
+  is_hinge: Bool,
+  is_motor: Bool,
+  from: Int,
+  to: Int,
+  sixths: List<Int>,  // the position, times 6
+  axis: List<Int>,
+}
+
+pub data Sample { link_count: Int, joints: List<SampleJoint> }
+
+type Shape = planar | spherical | crowded | scattered
+
+// Most samples use only a few coordinates, so that joints often line up by chance.
+pub fn sample(seed: u64) -> Sample {
+  var rng = random.new(seed), joints = List<SampleJoint>()
+  shape = Shape.all[rng.below(4)]
+  link_count = rng.between(2, 8)
+  for index in 0..link_count - 1 + rng.below(4) {
+    // The first joints make a tree, most often a chain, and the others close loops.
+    one = if index + 1 < link_count { index + 1 } else { rng.between(1, link_count - 1) }
+    other = if index + 1 < link_count and rng.chance(0.7) { index } else { rng.below(one) }
+    (from, to) = if rng.chance(0.5) { (one, other) } else { (other, one) }
+    joints.push(sample_joint(edit rng, shape, from, to))
+  }
+
+  rng.shuffle(edit joints)
+  Sample { link_count, joints }
+}
+
+fn sample_joint(edit rng: random.Rng, shape: Shape, from: Int, to: Int) -> SampleJoint {
+  is_hinge = shape == :spherical or rng.chance(0.75)
+  spread = if shape == :scattered { 9 } else { 1 }
+  var sixths = List.filled_by(3, _ => rng.between(-spread, spread) * 2 + 1)
+  var axis = List.filled_by(3, _ => rng.between(-spread, spread))
+  if shape == :spherical { sixths = [1, 2, 3] }
+  if shape == :planar {
+    axis = if is_hinge { [0, 0, axis[2] * 2] } else { [axis[0], axis[1], 0] }
+  }
+
+  if axis.all(part => part == 0) {
+    axis[if is_hinge { 2 } else { 0 }] = 1
+  }
+
+  SampleJoint { is_hinge, is_motor: rng.chance(0.4), from, to, sixths, axis }
+}
+
+pub fn Sample.description(self) -> Text {
+  var text = "links", pose = "pose sample\n"
+  for link in 0..@link_count { text += " link{link}" }
+  for index, joint in @joints {
+    text += "\n{if joint.is_hinge { "hinge" } else { "slider" }} J{index}"
+    text += " link{joint.from} link{joint.to}"
+    if joint.is_motor { text += "\nmotors J{index}" }
+    position = joint.sixths.map(part => "{part}/6").join(" ")
+    pose += "J{index} at {position} axis {joint.axis.map(part => "{part}").join(" ")}\n"
+  }
+
+  "{text}\n{pose}"
+}
+
+// An equation, as pairs of an unknown and its coefficient. The first unknowns are the joints'
+// rates.
+pub type Terms = List<(Int, Int)>
+
+fn Sample.spin(self, link: Int, part: Int) -> Int { @joints.size + 6 * link + part % 3 }
+fn Sample.drift(self, link: Int, part: Int) -> Int { @spin(link, part) + 3 }
+
+// One part of the velocity of a link's point, which is drift + spin x point, times 6.
+fn Sample.point_velocity(self, link: Int, sixths: [Int], part: Int, sign: Int) -> Terms {
+  [
+    (@drift(link, part), 6 * sign),
+    (@spin(link, part + 1), sixths[(part + 2) % 3] * sign),
+    (@spin(link, part + 2), -sixths[(part + 1) % 3] * sign),
+  ]
+}
+
+// The number of independent motions that also satisfy the `extra` equations. Link 0 is the ground.
+pub fn Sample.motion_count(self, extra: [Terms]) -> Int {
+  var equations = copy extra
+  for part in 0..3 {
+    equations.push([(@spin(0, part), 1)])
+    equations.push([(@drift(0, part), 1)])
+    for index, joint in @joints {
+      (turn, slide) = if joint.is_hinge { (joint.axis[part], 0) } else { (0, joint.axis[part]) }
+      equations.push([(@spin(joint.to, part), 1), (@spin(joint.from, part), -1), (index, -turn)])
+      gap = @point_velocity(joint.to, joint.sixths, part, 1)
+        + @point_velocity(joint.from, joint.sixths, part, -1)
+      equations.push(gap + [(index, -6 * slide)])
+    }
+  }
+
+  unknowns = @joints.size + 6 * @link_count
+  unknowns - rank(equations, unknowns)
+}
+
+pub fn Sample.held_motion_count(self) -> Int {
+  var still = List<Terms>()
+  for index, joint in @joints {
+    if joint.is_motor { still.push([(index, 1)]) }
+  }
+
+  @motion_count(still)
+}
+
+pub const prime = (1 << 61) - 1
+
+pub fn times(a: Int, b: Int) -> Int { Int(i128(a) * b % prime) }
+
+fn rank(equations: [Terms], unknowns: Int) -> Int {
+  var rows = equations.map(terms => {
+    var row = List.filled(unknowns, 0)
+    for (unknown, coefficient) in terms { row[unknown] = (row[unknown] + coefficient) % prime }
+    row
+  })
+
+  for column in 0..unknowns {
+    pivot = rows.swap_remove(rows.find_where(row => row[column] != 0) else continue)
+    for edit row in rows {
+      amount = row[column]
+      if amount == 0 { continue }
+      for at in column..unknowns {
+        row[at] = (times(row[at], pivot[column]) - times(pivot[at], amount)) % prime
+      }
+    }
+  }
+
+  equations.size - rows.size
+}
