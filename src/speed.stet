@@ -1,0 +1,100 @@
+// One joint's speed relative to another's. An axis's length can put a square root in it.
+import big { Integer }
+import ./fraction { Fraction }
+import ./integers
+
+// Its value is factor * sqrt(radicand). The radicand is positive, and is 1 if the value is
+// rational.
+pub data Speed { factor: Fraction, radicand: Integer }
+
+// The speed of a joint when the lead joint's is 1. Each one's speed is its rate times the length of
+// its axis.
+pub fn relative(rate: Integer, axis: [Integer], lead_rate: Integer, lead_axis: [Integer]) -> Speed {
+  // With the ratio of the squared lengths as a/b, that of the lengths is sqrt(a) * sqrt(b) / b.
+  ratio = Fraction(squared_length(axis), squared_length(lead_axis))
+  above = square_root(ratio.numerator)
+  below = square_root(ratio.denominator)
+  Speed {
+    factor: Fraction(rate.mul(above.whole).mul(below.whole), lead_rate.mul(ratio.denominator)),
+    radicand: above.radicand.mul(below.radicand),
+  }
+}
+
+fn squared_length(axis: [Integer]) -> Integer {
+  var sum = integers.zero()
+  for part in axis { sum = sum.add(part.mul(part)) }
+  sum
+}
+
+// Its value is whole * sqrt(radicand).
+type Root { whole: Integer, radicand: Integer }
+
+// Finding every square factor is as hard as factoring. One that's missed only makes the root
+// longer.
+const largest_trial_factor = 100
+
+fn square_root(number: Integer) -> Root {
+  var whole = integers.one(), radicand = number
+  for factor in 2..=largest_trial_factor {
+    square = Integer.from_int(factor * factor)
+    if square.compare(radicand) > 0 { break }
+    while radicand.div_rem_truncated(square) is some(division) and division.remainder.is_zero() {
+      radicand = division.quotient
+      whole = whole.mul_int(factor)
+    }
+  }
+
+  rest = radicand.magnitude.sqrt().to_integer()
+  if rest.mul(rest) == radicand {
+    return Root { whole: whole.mul(rest), radicand: integers.one() }
+  }
+
+  Root { whole, radicand }
+}
+
+pub fn Speed.is_negative(self) -> Bool { @factor.numerator.negative }
+
+pub fn Speed.abs(self) -> Speed {
+  Speed { ..self, factor: if @is_negative() { @factor.neg() } else { @factor } }
+}
+
+pub fn Speed.is_whole(self) -> Bool {
+  @radicand == integers.one() and @factor.denominator == integers.one()
+}
+
+pub Speed is Shown {
+  fn text(self) -> Text {
+    if @radicand == integers.one() { return "{@factor}" }
+    match "{@factor}" {
+      "1" => "sqrt({@radicand})"
+      "-1" => "-sqrt({@radicand})"
+      else => "{@factor}*sqrt({@radicand})"
+    }
+  }
+}
+
+// A speed that isn't zero, to four significant digits. It uses no floats, which could overflow.
+pub fn Speed.rounded(self) -> Text {
+  above = @factor.numerator.pow(2).mul(@radicand)
+  below = @factor.denominator.pow(2)
+
+  // These places give at least five digits, and the fifth decides the rounding.
+  places = 5 + below.decimal().size
+  scaled = above.mul(Integer.from_int(100).pow(places)).div_rem_truncated(below)
+    else panic("a denominator is never zero")
+  digits = scaled.quotient.magnitude.sqrt().decimal()
+  first_five = digits.first_bytes(5).to_int() else panic("these are digits")
+  nearest = "{(first_five + 5) / 10}"  // It has five digits if 9999 was rounded up.
+  exponent = digits.size - places - 1 + (nearest.size - 4)
+  "{if @is_negative() { "-" } else { "" }}{with_point(nearest.first_bytes(4), exponent)}"
+}
+
+// Writes four digits, of which the first is worth 10 to the power `exponent`.
+fn with_point(digits: Str, exponent: Int) -> Text {
+  match exponent {
+    -4..=-1 => "0.{"0".repeat(-exponent - 1)}{digits}"
+    0..=2 => "{digits[..exponent + 1]}.{digits[exponent + 1..]}"
+    3 => digits
+    else => "{digits[..1]}.{digits[1..]}e{exponent}"
+  }
+}
