@@ -3,7 +3,7 @@ import ./freedoms { Freedoms, Motion }
 import ./loops { Loop }
 import ./mechanism { Description, Joint, Mechanism, Pose }
 import ./speed { Speed }
-import ./velocity
+import ./velocity { Direction }
 
 pub fn of(description: Description) -> Text {
   mechanism = description.mechanism
@@ -53,7 +53,14 @@ fn speeds_in(motion: Motion, joints: [Joint], pose: Pose) -> Speeds {
 
 fn pose_report(joints: [Joint], pose: Pose, found: Freedoms) -> Text {
   motions = found.motions().map(motion => speeds_in(motion, joints, pose))
-  sections = [verdict(pose, found), independent_motions(motions), held_motions(motions)]
+  sections = [
+    verdict(pose, found),
+    independent_motions(motions),
+    joint_speeds(joints, motions),
+    held_motions(motions),
+    redundant_constraints(found.is_redundant),
+  ]
+
   sections.join("\n")
 }
 
@@ -85,6 +92,44 @@ fn independent_motions(motions: [Speeds]) -> Text {
   text
 }
 
+fn joint_speeds(joints: [Joint], motions: [Speeds]) -> Text {
+  lines = joints.map(joint => "    {joint_speed(joint, motions)}\n")
+  "  Speeds relative to the motors:\n{lines.join("")}"
+}
+
+// Every motion is a sum of the independent ones, each scaled by the speed of the joint that leads
+// it.
+fn joint_speed(joint: Joint, motions: [Speeds]) -> Text {
+  var formula = "", is_loose = false
+  for motion in motions {
+    value = motion.by_joint.get(joint.name) else continue
+    if motion.lead.name == joint.name {
+      role = if joint.is_motor { "a motor" } else { "not set by the motors" }
+      return "{joint.name} is {role}"
+    }
+
+    formula += term(value, motion.lead.name, is_first: formula.is_empty())
+    if not motion.lead.is_motor { is_loose = true }
+  }
+
+  remark = speed_remark(joint.is_motor, not formula.is_empty(), is_loose)
+  "{joint.name} = {if formula.is_empty() { "0" } else { formula }}{remark}"
+}
+
+fn term(value: Speed, name: Str, is_first: Bool) -> Text {
+  size = "{value.abs()}"
+  product = if size == "1" { "{name}" } else { "{size}*{name}" }
+  sign = if value.is_negative() { "-" } else { "+" }
+  if not is_first { " {sign} {product}" } else { "{sign.trim_prefix("+")}{product}" }
+}
+
+table speed_remark(is_motor: Bool, can_move: Bool, is_loose: Bool) -> Str {
+  true  | false | _     => "  (a motor that can't move)"
+  true  | true  | _     => "  (a motor that has to keep in step)"
+  false | _     | true  => "  (not set by the motors)"
+  false | _     | false => ""
+}
+
 fn held_motions(motions: [Speeds]) -> Text {
   var lines = List<Text>()
   for index, motion in motions {
@@ -93,4 +138,16 @@ fn held_motions(motions: [Speeds]) -> Text {
   }
 
   "  Motions left when the motors are held: {lines.size}\n{lines.join("")}"
+}
+
+// These account for the whole gap between the count of joints and the number of motions.
+fn redundant_constraints(is_redundant: [Bool]) -> Text {
+  var text = "  Redundant constraints: {is_redundant.count(flag => flag)}\n"
+  for index, flags in is_redundant.chunks(Direction.all.size).list() {
+    directions = Direction.all.filter(direction => flags[Int(direction)])
+    if directions.is_empty() { continue }
+    text += "    Loop {index + 1}: {listed(directions.map(direction => "{direction.label}"))}\n"
+  }
+
+  text
 }

@@ -17,7 +17,16 @@ Pose raised: controlled
       C = 1
       D = 1
 
+  Speeds relative to the motors:
+    A is a motor
+    B = -A
+    C = A
+    D = A
+
   Motions left when the motors are held: 0
+
+  Redundant constraints: 3
+    Loop 1: turn x, turn y, shift z
 
 Pose folded flat: NOT CONTROLLED
   Holding the motors doesn't stop every joint.
@@ -33,5 +42,14 @@ Pose folded flat: NOT CONTROLLED
       C = 3
       D = 4
 
+  Speeds relative to the motors:
+    A is a motor
+    B is not set by the motors
+    C = 4*A + 3*B  (not set by the motors)
+    D = 5*A + 4*B  (not set by the motors)
+
   Motions left when the motors are held: 1
     Motion 2, which moves B, C, D
+
+  Redundant constraints: 4
+    Loop 1: turn x, turn y, shift x, shift z
