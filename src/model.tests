@@ -99,8 +99,8 @@ pub fn Sample.motion_count(self, extra: [Terms]) -> Int {
   unknowns - rank(equations, unknowns)
 }
 
-pub fn Sample.held_motion_count(self) -> Int {
-  var still = List<Terms>()
+pub fn Sample.held_motion_count(self, extra: [Terms] = []) -> Int {
+  var still = copy extra
   for index, joint in @joints {
     if joint.is_motor { still.push([(index, 1)]) }
   }

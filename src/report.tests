@@ -1,3 +1,4 @@
+import ./model { Sample, Terms }
 import ./reader
 
 fn report_on(text: Str) -> Text { of(reader.read(text)) }
@@ -88,4 +89,126 @@ test "a door swings only if its hinges are in line" {
   expect door("0 0 2").contains("Redundant constraints: 5\n")
   expect door("0.001 0 2").contains("Pose p: controlled, but locked\n")
   expect section(door("0.001 0 2"), "Speeds") == ["lower = 0", "upper = 0"]
+}
+
+// The tests below read the printed report back, and put what it says to the model.
+
+fn joint_index(name: Str) -> Int {
+  name.trim_prefix("J").to_int() else panic("it's a sample's joint")
+}
+
+fn residue(digits: Str) -> Int {
+  var value = 0
+  for digit in digits.bytes {
+    value = (model.times(value, 10) + Int(digit - '0')) % model.prime
+  }
+
+  value
+}
+
+// A printed product, such as -3/2*sqrt(5)*J1. Its numbers are taken modulo the model's prime.
+type Product { above: Int = 1, below: Int = 1, radicand: Int = 1, joint: Int? = none }
+
+fn read_product(text: Str) -> Product {
+  var product = Product { above: if text.starts_with("-") { -1 } else { 1 } }
+  for factor in text.trim_prefix("-").split('*') {
+    if factor.starts_with("J") {
+      product.joint = joint_index(factor)
+    } else if factor.strip_prefix("sqrt(") is some(root) {
+      product.radicand = residue(root.trim_suffix(")"))
+    } else {
+      (above, below) = factor.cut('/')
+      product.above *= residue(above)
+      product.below = residue(below else "1")
+    }
+  }
+
+  product
+}
+
+// The model's equation which says that a joint's speed is the sum of these products.
+fn speed_equation(sample: Sample, joint: Int, products: [Product]) -> Terms {
+  squares = sample.joints.map(each => each.axis.sum(part => part * part))
+  var terms: Terms = [(joint, -squares[joint])], common = 1
+  for product in products {
+    lead = product.joint else continue
+    square = product.radicand * squares[lead] * squares[joint]
+    expect square.isqrt().pow(2) == square
+    terms = terms.map(((unknown, value)) => (unknown, model.times(value, product.below)))
+    terms.push((lead, model.times(model.times(product.above, common), square.isqrt())))
+    common = model.times(common, product.below)
+  }
+
+  terms
+}
+
+type PrintedMotion { lead: Int, speeds: Map<Int, Product> }
+
+fn printed_motions(report: Str) -> List<PrintedMotion> {
+  var motions = List<PrintedMotion>()
+  for line in section(report, "Independent") {
+    words = line.words().list()
+    if words[0] == "Motion" {
+      motions.push(PrintedMotion { lead: joint_index(words[words.size - 1]), speeds: Map() })
+    } else {
+      edit motion = motions[motions.size - 1]
+      product = Product { ..read_product(words[2]), joint: motion.lead }
+      motion.speeds[joint_index(words[0])] = product
+    }
+  }
+
+  motions
+}
+
+test "the printed motions are real, independent and complete" (seed: u64) {
+  sample = model.sample(seed)
+  report = report_on(sample.description())
+  motions = printed_motions(report)
+  expect motions.size == sample.motion_count([])
+  for motion in motions {
+    equations = List.filled_by(sample.joints.size, joint => {
+      products: List<Product> = if motion.speeds.get(joint) is some(found) { [found] } else { [] }
+      speed_equation(sample, joint, products)
+    })
+
+    expect sample.motion_count(equations) == 1
+    expect motions.count(other => other.speeds.has(motion.lead)) == 1
+  }
+
+  held_count = sample.held_motion_count()
+  held =
+    motions.filter(motion => not motion.speeds.any((joint, _) => sample.joints[joint].is_motor))
+  expect held.size == held_count and section(report, "Motions left").size == held_count
+  expect report.contains("Pose sample: controlled") == (held_count == 0)
+  expect report.contains("Pose sample: NOT CONTROLLED") == (held_count > 0)
+}
+
+test "the printed formulas hold in every motion, and say which joints are loose" (seed: u64) {
+  sample = model.sample(seed)
+  lines = section(report_on(sample.description()), "Speeds")
+  held_count = sample.held_motion_count()
+  var equations = List<Terms>()
+  for joint, line in lines {
+    moves_when_held = sample.held_motion_count([[(joint, 1)]]) < held_count
+    expect line.contains("not set by the motors") == moves_when_held
+    (_, some(rest)) = line.cut_text(" = ") else continue
+    sum = rest.cut_text("  (").0.replace(" + ", " ").replace(" - ", " -")
+    equations.push(speed_equation(sample, joint, sum.words().map(word => read_product(word))))
+  }
+
+  motion_count = sample.motion_count([])
+  expect sample.motion_count(equations) == motion_count
+  expect equations.size == sample.joints.size - motion_count
+}
+
+test "a pose's results don't depend on the poses before it, and say how far they apply" (
+  seed: u64,
+) {
+  sample = model.sample(seed)
+  text = sample.description()
+  var earlier = "pose earlier\n"
+  for joint in 0..sample.joints.size { earlier += "J{joint} at {joint} 0 0 axis 0 1 {joint % 2}\n" }
+  together = report_on(text.replace("pose sample\n", "{earlier}pose sample\n"))
+  expect together.cut_text("Pose sample").1 == report_on(text).cut_text("Pose sample").1
+  expect together.count("apply to this pose alone, with no promise about travel beyond it") == 2
 }
