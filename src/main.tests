@@ -50,3 +50,38 @@ test "a damaged description is refused or analyzed, with no panic" (position: u1
   description = reader.read(input) catch _ { return }
   expect report.of(description).count("this pose alone") == description.poses.size
 }
+
+const rover_mast: [u8] = embed "../examples/rover-mast.txt"
+const bennett: [u8] = embed "../examples/bennett.txt"
+
+fn outline(description: [u8]) -> List<Text> {
+  starts = ["Freedoms by", "Pose", "Independent", "Redundant"]
+  text = report.of(reader.read(description))
+  text.lines()
+    .map(line => "{line.trim()}")
+    .filter(line => starts.any(start => line.starts_with(start)))
+}
+
+test "a Sarrus linkage moves although its count is 0, and wobbles when it's straight" {
+  expect outline(rover_mast) == [
+    "Freedoms by counting joints: 0",
+    "Pose half raised: controlled",
+    "Independent motions: 1",
+    "Redundant constraints: 1",
+    "Pose fully raised: NOT CONTROLLED",
+    "Independent motions: 2",
+    "Redundant constraints: 2",
+  ]
+}
+
+test "a Bennett linkage moves only with its exact geometry" {
+  expect outline(bennett) == [
+    "Freedoms by counting joints: -2",
+    "Pose as designed: controlled",
+    "Independent motions: 1",
+    "Redundant constraints: 3",
+    "Pose with a bent hinge: controlled, but locked",
+    "Independent motions: 0",
+    "Redundant constraints: 2",
+  ]
+}

@@ -1,0 +1,39 @@
+#!/bin/sh
+# Runs the built program, $PROGRAM, on a mechanism with many joints and on one with long numbers.
+set -eu
+
+expect_line() {
+  grep -qxF -- "$1" out || { echo "expected the line '$1'"; exit 1; }
+}
+
+# A scissor lift of 334 stages has 1,000 hinges and one freedom. Each loop is flat, so three of its
+# six equations are redundant.
+awk 'BEGIN {
+  stages = 334
+  for (link = 0; link < 2 * stages; link++) print "links bar" link
+  print "hinge middle0 bar0 bar1"
+  for (i = 1; i < stages; i++) {
+    print "hinge right" i, "bar" (2 * i - 2), "bar" (2 * i + 1)
+    print "hinge left" i, "bar" (2 * i - 1), "bar" (2 * i)
+    print "hinge middle" i, "bar" (2 * i), "bar" (2 * i + 1)
+  }
+  print "motors middle0\npose open\nmiddle0 at 0 1 0 axis 0 0 1"
+  for (i = 1; i < stages; i++) {
+    print "right" i, "at 3/7", 2 * i, "0 axis 0 0 1"
+    print "left" i, "at -3/7", 2 * i, "0 axis 0 0 1"
+    print "middle" i, "at 0", 2 * i + 1, "0 axis 0 0 1"
+  }
+}' > scissors
+"$PROGRAM" scissors > out
+expect_line 'Joints: 1000'
+expect_line 'Pose open: controlled'
+expect_line '  Independent motions: 1'
+expect_line '    middle333 = middle0'
+expect_line '  Redundant constraints: 999'
+
+# A parallelogram that's lifted off the flat by one part in 10^20000 is still controlled.
+hair=0.$(awk 'BEGIN { for (i = 1; i < 20000; i++) printf "0"; print 1 }')
+sed "s|4/5|$hair|; s|0\.8|$hair|" "$(dirname "$0")/../examples/four-bar.txt" > thin
+"$PROGRAM" thin > out
+expect_line 'Pose raised: controlled'
+expect_line '    D = A'
