@@ -2,17 +2,66 @@
 //
 // An equation has a coefficient for each joint, and a solution has a rate for each. Both are whole
 // numbers. That loses nothing, since multiplying either by its denominators changes no answer.
+part proofs/elimination
+
 import big { Integer }
 import ./integers
 
 pub type Equation = List<Integer>
 pub type Rates = List<Integer>
 
+// A joint's coefficient or rate.
+pub spec fn entry(numbers: [Integer], joint: Int) -> Int {
+  if 0 <= joint < numbers.size { numbers[joint].value() } else { 0 }
+}
+
+// The sum of an equation's first `count` terms.
+pub spec fn total(equation: [Integer], rates: [Integer], count: Int) -> Int {
+  decreases count
+
+  if count <= 0 { return 0 }
+  total(equation, rates, count - 1) + entry(equation, count - 1) * entry(rates, count - 1)
+}
+
+pub spec fn satisfies(rates: [Integer], equation: [Integer]) -> Bool {
+  total(equation, rates, equation.size) == 0
+}
+
 // The equations that have been added, each solved for one joint, which is called its pivot. The
 // other joints are free: their rates can be chosen at will, and they decide the rest.
 pub type System { pub readonly is_motor: List<Bool>, solved_for: List<Equation?> }
+  claim @solved_for.size == @is_motor.size
+  claim every pivot in 0..@solved_for.size {
+    if @solved_for[pivot] is some(row) { is_solved_for(row, pivot, @solved_for, @is_motor) }
+  }
+
+// An equation has its own pivot and no other. If that's a motor, it has nothing but motors.
+spec fn is_solved_for(
+  row: [Integer],
+  pivot: Int,
+  solved_for: [Equation?],
+  is_motor: [Bool],
+) -> Bool {
+  row.size == solved_for.size
+    and row.size == is_motor.size
+    and entry(row, pivot) != 0
+    and every joint in 0..row.size {
+      if joint != pivot and entry(row, joint) != 0 {
+        solved_for[joint] is none and (is_motor[joint] or not is_motor[pivot])
+      }
+    }
+}
+
+pub spec fn System.allows(self, rates: [Integer]) -> Bool {
+  every pivot in 0..@solved_for.size {
+    if @solved_for[pivot] is some(row) { satisfies(rates, row) }
+  }
+}
 
 pub fn System.new(take is_motor: List<Bool>) -> System {
+  claim result.is_motor == old is_motor
+  claim every rates: Rates { result.allows(rates) }
+
   solved_for = List<Equation?>.filled(is_motor.size, none)
   System { is_motor, solved_for }
 }
@@ -22,9 +71,22 @@ pub fn System.is_free(self, joint: Int) -> Bool { @solved_for[joint] is none }
 // Returns false if the equation is redundant, because it follows from those before it.
 pub fn System.add(edit self, equation: [Integer]) -> Bool {
   require equation.size == @is_motor.size
+  claim @is_motor == old @is_motor
+  claim every rates: Rates {
+    @allows(rates) == ((old self).allows(rates) and satisfies(rates, equation))
+  }
+
+  claim if not result { identical(self, old self) }
 
   reduced = @reduce(equation)
-  pivot = choose_pivot(reduced, @is_motor) else return false
+  pivot = choose_pivot(reduced, @is_motor) else {
+    prove every rates: Rates { satisfies(rates, reduced) } by {
+      total_of_two(reduced, rates, -1, -2, reduced.size)
+    }
+
+    return false
+  }
+
   for edit solved in @solved_for {
     if edit solved is some(row) and not row[pivot].is_zero() { row = cancel(row, reduced, pivot) }
   }
@@ -35,8 +97,21 @@ pub fn System.add(edit self, equation: [Integer]) -> Bool {
 
 // Rewrites an equation in terms of the free joints.
 fn System.reduce(self, equation: [Integer]) -> Equation {
+  proved require equation.size == @is_motor.size
+  claim result.size == equation.size
+  claim every joint in 0..result.size { @is_free(joint) or entry(result, joint) == 0 }
+  claim every rates: Rates {
+    if @allows(rates) { satisfies(rates, result) == satisfies(rates, equation) }
+  }
+
   var reduced = copy equation
   for pivot, solved in @solved_for {
+    invariant reduced.size == equation.size
+    invariant every joint in 0..pivot { @is_free(joint) or entry(reduced, joint) == 0 }
+    invariant every rates: Rates {
+      if @allows(rates) { satisfies(rates, reduced) == satisfies(rates, equation) }
+    }
+
     if solved is some(row) and not reduced[pivot].is_zero() {
       reduced = cancel(reduced, row, pivot)
     }
@@ -48,8 +123,25 @@ fn System.reduce(self, equation: [Integer]) -> Equation {
 // A motor is the last resort, so that everything that can be is expressed in terms of the motors.
 // Otherwise the last joint is taken, which leaves those that were listed first free.
 fn choose_pivot(equation: [Integer], is_motor: [Bool]) -> Int? {
+  proved require equation.size == is_motor.size
+  claim if result is some(pivot) {
+    0 <= pivot < equation.size and entry(equation, pivot) != 0 and every joint in 0..equation.size {
+      entry(equation, joint) == 0 or is_motor[joint] or not is_motor[pivot]
+    }
+  } else {
+    every joint in 0..equation.size { entry(equation, joint) == 0 }
+  }
+
   var last_motor: Int? = none
   for joint in reverse 0..equation.size {
+    invariant every later in joint..equation.size {
+      entry(equation, later) == 0 or (is_motor[later] and last_motor is not none)
+    }
+
+    invariant if last_motor is some(motor) {
+      0 <= motor < equation.size and entry(equation, motor) != 0
+    }
+
     if equation[joint].is_zero() { continue }
     if not is_motor[joint] { return joint }
     if last_motor is none { last_motor = joint }
@@ -60,33 +152,95 @@ fn choose_pivot(equation: [Integer], is_motor: [Bool]) -> Int? {
 
 // Combines `equation` with `using`, so that the joint `pivot` drops out of it.
 fn cancel(equation: [Integer], using: [Integer], pivot: Int) -> Equation {
+  proved require equation.size == using.size and entry(using, pivot) != 0
+  claim result.size == equation.size and entry(result, pivot) == 0
+  claim every joint in 0..result.size {
+    if entry(using, joint) == 0 { (entry(result, joint) == 0) == (entry(equation, joint) == 0) }
+  }
+
+  claim every rates: Rates {
+    if satisfies(rates, using) { satisfies(rates, result) == satisfies(rates, equation) }
+  }
+
   scale = using[pivot]
   amount = equation[pivot]
-  integers.lowest_terms(List.filled_by(equation.size, joint => {
+  combined = List.filled_by(equation.size, joint => {
     if equation[joint].is_zero() and using[joint].is_zero() { return integers.zero() }
     scale.mul(equation[joint]).sub(amount.mul(using[joint]))
-  }))
+  })
+
+  factor = integers.common_factor(combined)
+  smallest = integers.divide_all(combined, factor)
+  prove every rates: Rates {
+    factor.value() * total(smallest, rates, equation.size)
+      == scale.value() * total(equation, rates, equation.size)
+        - amount.value() * total(using, rates, equation.size)
+  } by {
+    total_is_linear(
+      smallest,
+      factor.value(),
+      scale.value(),
+      equation,
+      amount.value(),
+      using,
+      rates,
+      equation.size,
+    )
+  }
+
+  smallest
 }
 
 // The solution in which the joint `lead` moves, and every other free joint is still.
 pub fn System.solution(self, lead: Int) -> Rates {
   require @is_free(lead)
+  claim result.size == @is_motor.size and entry(result, lead) > 0
+  claim @allows(result)
+  claim every joint in 0..result.size {
+    if joint != lead and @is_free(joint) { entry(result, joint) == 0 }
+  }
+
+  claim every joint in 0..result.size {
+    if @is_motor[joint] and not @is_motor[lead] { entry(result, joint) == 0 }
+  }
 
   lead_rate = @whole_rate(lead)
-  List.filled_by(@solved_for.size, joint => {
+  rates = List.filled_by(@solved_for.size, joint => {
     if joint == lead { return lead_rate }
     row = @solved_for[joint] else return integers.zero()
     if row[lead].is_zero() { return integers.zero() }
     integers.divide_exactly(lead_rate.mul(row[lead]), row[joint]).neg()
   })
+
+  prove every pivot in 0..@solved_for.size {
+    if @solved_for[pivot] is some(row) { satisfies(rates, row) }
+  } by {
+    if @solved_for[pivot] is some(row) { total_of_two(row, rates, pivot, lead, row.size) }
+  }
+
+  rates
 }
 
 // A rate for the joint `lead` that makes every other joint's rate a whole number.
 fn System.whole_rate(self, lead: Int) -> Integer {
+  claim result.value() > 0
+
   var rate = integers.one()
   for pivot, solved in @solved_for {
     if solved is some(row) and not row[lead].is_zero() { rate = integers.lcm(rate, row[pivot]) }
   }
 
   rate
+}
+
+// The free joints decide the rest.
+pub proof fn System.free_joints_decide(self, rates: [Integer]) {
+  require @allows(rates)
+  require every joint in 0..@is_motor.size {
+    if @is_free(joint) { entry(rates, joint) == 0 }
+  }
+
+  claim every joint in 0..@is_motor.size { entry(rates, joint) == 0 } by {
+    if @solved_for[joint] is some(row) { total_of_two(row, rates, joint, -1, row.size) }
+  }
 }

@@ -8,7 +8,11 @@ pub fn one() -> Integer { Integer.from_int(1) }
 pub fn gcd(a: Integer, b: Integer) -> Integer { a.magnitude.gcd(b.magnitude).to_integer() }
 
 // The least common multiple of two numbers that aren't zero. It's positive.
-pub fn lcm(a: Integer, b: Integer) -> Integer { divide_exactly(a, gcd(a, b)).mul(b).abs() }
+pub fn lcm(a: Integer, b: Integer) -> Integer {
+  claim if a.value() != 0 and b.value() != 0 { result.value() > 0 }
+
+  divide_exactly(a, gcd(a, b)).mul(b).abs()
+}
 
 // Divides by a factor. The library's gcd isn't proved, so this checks that nothing is left over.
 pub fn divide_exactly(number: Integer, factor: Integer) -> Integer {
@@ -21,6 +25,8 @@ pub fn divide_exactly(number: Integer, factor: Integer) -> Integer {
 
 // The greatest number that divides them all, or 1 if they're all zero.
 pub fn common_factor(numbers: [Integer]) -> Integer {
+  claim result.value() > 0
+
   unit = one()
   var factor = zero()
   for number in numbers {
@@ -35,6 +41,15 @@ pub fn common_factor(numbers: [Integer]) -> Integer {
 // The smallest whole numbers that have the same signs and the same ratios.
 pub fn lowest_terms(take numbers: List<Integer>) -> List<Integer> {
   factor = common_factor(numbers)
+  divide_all(numbers, factor)
+}
+
+pub fn divide_all(take numbers: List<Integer>, factor: Integer) -> List<Integer> {
+  claim result.size == (old numbers).size
+  claim every i in 0..result.size {
+    result[i].value() * factor.value() == (old numbers)[i].value()
+  }
+
   if factor == one() { return numbers }
   numbers.map(number => if number.is_zero() { zero() } else { divide_exactly(number, factor) })
 }
