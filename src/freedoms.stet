@@ -1,5 +1,6 @@
 // Works out how a mechanism can move at one pose, and whether its motors control it.
-import ./elimination { Equation, Rates, System }
+import big { Integer }
+import ./elimination { Equation, Rates, System, entry, satisfies }
 import ./mechanism { Joint }
 
 // Each independent motion is led by a joint that's still in all the others.
@@ -15,16 +16,130 @@ pub fn Freedoms.is_controlled(self) -> Bool { @held.is_empty() }
 
 pub fn Freedoms.motions(self) -> List<Motion> { @driven + @held }
 
+spec fn closes_loops(rates: [Integer], equations: [Equation]) -> Bool {
+  every equation in equations { satisfies(rates, equation) }
+}
+
+spec fn is_still(rates: [Integer], joints: [Joint]) -> Bool {
+  every index in 0..joints.size { entry(rates, index) == 0 }
+}
+
+spec fn holds_motors(rates: [Integer], joints: [Joint]) -> Bool {
+  every index, joint in joints { not joint.is_motor or entry(rates, index) == 0 }
+}
+
+spec fn satisfies_needed(rates: [Integer], equations: [Equation], is_redundant: [Bool]) -> Bool {
+  is_redundant.size == equations.size
+    and every index, equation in equations { is_redundant[index] or satisfies(rates, equation) }
+}
+
+spec fn is_real(motion: Motion, joints: [Joint], equations: [Equation]) -> Bool {
+  motion.rates.size == joints.size
+    and closes_loops(motion.rates, equations)
+    and entry(motion.rates, motion.lead) > 0
+}
+
+spec fn stops_leads(rates: [Integer], motions: [Motion]) -> Bool {
+  every motion in motions { entry(rates, motion.lead) == 0 }
+}
+
+spec fn are_independent(motions: [Motion]) -> Bool {
+  every i, one in motions {
+    every j, other in motions { i == j or entry(one.rates, other.lead) == 0 }
+  }
+}
+
 pub fn solve(joints: [Joint], equations: [Equation]) -> Freedoms {
+  // Every motion satisfies every equation exactly, and moves its lead.
+  claim every motion in result.driven + result.held { is_real(motion, joints, equations) }
+
+  // If the pose is called controlled, holding the motors stops every joint.
+  claim if result.is_controlled() {
+    every rates: Rates {
+      if closes_loops(rates, equations) and holds_motors(rates, joints) { is_still(rates, joints) }
+    }
+  }
+
+  // Otherwise there's a held motion to show for it, and no held motion moves a motor.
+  claim (result.is_controlled() or result.held.size > 0)
+    and every motion in result.held { holds_motors(motion.rates, joints) }
+
+  // No motion is a combination of the others, since each is alone in moving its lead.
+  claim are_independent(result.driven + result.held)
+
+  // None is missing. Take any solution, subtract the combination of these motions that has the same
+  // rates at the leads, and nothing is left.
+  claim every rates: Rates {
+    if closes_loops(rates, equations) and stops_leads(rates, result.driven + result.held) {
+      is_still(rates, joints)
+    }
+  }
+
+  // All the redundant equations could be dropped at once, and no new motion would appear.
+  claim result.is_redundant.size == equations.size
+  claim every rates: Rates {
+    if satisfies_needed(rates, equations, result.is_redundant) { closes_loops(rates, equations) }
+  }
+
   var system = System(joints.map(joint => joint.is_motor)), is_redundant = List<Bool>()
-  for equation in equations { is_redundant.push(not system.add(equation)) }
+  for index, equation in equations {
+    invariant is_redundant.size == index and system.is_motor == joints.map(joint => joint.is_motor)
+    invariant every rates: Rates {
+      system.allows(rates) == closes_loops(rates, equations[..index])
+    }
+
+    invariant every rates: Rates {
+      if satisfies_needed(rates, equations[..index], is_redundant) { system.allows(rates) }
+    }
+
+    is_redundant.push(not system.add(equation))
+  }
 
   var driven = List<Motion>(), held = List<Motion>()
   for lead, joint in joints {
+    invariant every motion in driven {
+      motion.lead < lead and joints[motion.lead].is_motor and is_basic(motion, system)
+    }
+
+    invariant every motion in held {
+      motion.lead < lead
+        and holds_motors(motion.rates, joints)
+        and not joints[motion.lead].is_motor
+        and is_basic(motion, system)
+    }
+
+    invariant are_independent(driven) and are_independent(held)
+    invariant every free in 0..lead {
+      if system.is_free(free) {
+        driven.any(motion => motion.lead == free) or held.any(motion => motion.lead == free)
+      }
+    }
+
     if not system.is_free(lead) { continue }
     motion = Motion { lead, rates: system.solution(lead) }
     if joint.is_motor { driven.push(motion) } else { held.push(motion) }
   }
 
+  prove every rates: Rates {
+    if system.allows(rates) and stops_leads(rates, driven) and stops_leads(rates, held) {
+      is_still(rates, joints)
+    }
+  } by {
+    if system.allows(rates) and stops_leads(rates, driven) and stops_leads(rates, held) {
+      system.free_joints_decide(rates)
+    }
+  }
+
   Freedoms { driven, held, is_redundant }
+}
+
+spec fn is_basic(motion: Motion, system: System) -> Bool {
+  motion.lead < system.is_motor.size
+    and system.is_free(motion.lead)
+    and system.allows(motion.rates)
+    and motion.rates.size == system.is_motor.size
+    and entry(motion.rates, motion.lead) > 0
+    and every joint in 0..system.is_motor.size {
+      if joint != motion.lead and system.is_free(joint) { entry(motion.rates, joint) == 0 }
+    }
 }
