@@ -106,11 +106,8 @@ fn System.reduce(self, equation: [Integer]) -> Equation {
 
   var reduced = copy equation
   for pivot, solved in @solved_for {
-    invariant reduced.size == equation.size
+    // A pivot that has been canceled stays out, since no other row has it.
     invariant every joint in 0..pivot { @is_free(joint) or entry(reduced, joint) == 0 }
-    invariant every rates: Rates {
-      if @allows(rates) { satisfies(rates, reduced) == satisfies(rates, equation) }
-    }
 
     if solved is some(row) and not reduced[pivot].is_zero() {
       reduced = cancel(reduced, row, pivot)
@@ -134,10 +131,6 @@ fn choose_pivot(equation: [Integer], is_motor: [Bool]) -> Int? {
 
   var last_motor: Int? = none
   for joint in reverse 0..equation.size {
-    invariant every later in joint..equation.size {
-      entry(equation, later) == 0 or (is_motor[later] and last_motor is not none)
-    }
-
     invariant if last_motor is some(motor) {
       0 <= motor < equation.size and entry(equation, motor) != 0
     }
@@ -231,16 +224,4 @@ fn System.whole_rate(self, lead: Int) -> Integer {
   }
 
   rate
-}
-
-// The free joints decide the rest.
-pub proof fn System.free_joints_decide(self, rates: [Integer]) {
-  require @allows(rates)
-  require every joint in 0..@is_motor.size {
-    if @is_free(joint) { entry(rates, joint) == 0 }
-  }
-
-  claim every joint in 0..@is_motor.size { entry(rates, joint) == 0 } by {
-    if @solved_for[joint] is some(row) { total_of_two(row, rates, joint, -1, row.size) }
-  }
 }

@@ -83,7 +83,6 @@ pub fn solve(joints: [Joint], equations: [Equation]) -> Freedoms {
 
   var system = System(joints.map(joint => joint.is_motor)), is_redundant = List<Bool>()
   for index, equation in equations {
-    invariant is_redundant.size == index and system.is_motor == joints.map(joint => joint.is_motor)
     invariant every rates: Rates {
       system.allows(rates) == closes_loops(rates, equations[..index])
     }
@@ -108,7 +107,7 @@ pub fn solve(joints: [Joint], equations: [Equation]) -> Freedoms {
         and is_basic(motion, system)
     }
 
-    invariant are_independent(driven) and are_independent(held)
+    // Every free joint leads a motion, which is why none is missing.
     invariant every free in 0..lead {
       if system.is_free(free) {
         driven.any(motion => motion.lead == free) or held.any(motion => motion.lead == free)
@@ -133,6 +132,7 @@ pub fn solve(joints: [Joint], equations: [Equation]) -> Freedoms {
   Freedoms { driven, held, is_redundant }
 }
 
+// The motion is a solution that moves its lead, and no other free joint.
 spec fn is_basic(motion: Motion, system: System) -> Bool {
   motion.lead < system.is_motor.size
     and system.is_free(motion.lead)

@@ -42,3 +42,15 @@ proof fn total_of_two(equation: [Integer], rates: [Integer], one: Int, other: In
 
   if count > 0 { total_of_two(equation, rates, one, other, count - 1) }
 }
+
+// The free joints decide the rest.
+pub proof fn System.free_joints_decide(self, rates: [Integer]) {
+  require @allows(rates)
+  require every joint in 0..@is_motor.size {
+    if @is_free(joint) { entry(rates, joint) == 0 }
+  }
+
+  claim every joint in 0..@is_motor.size { entry(rates, joint) == 0 } by {
+    if @solved_for[joint] is some(row) { total_of_two(row, rates, joint, -1, row.size) }
+  }
+}
