@@ -17,3 +17,21 @@
 5. A constraint is called redundant only if the others already enforce it.
 6. The results for a pose depend on that pose alone, and say that they promise nothing beyond it.
 7. A description with a mistake in it is refused, and nothing is guessed or rounded to make it fit.
+
+## Other rules
+- Links, joints and motors come before the first pose, and a name is declared before it's used.
+  `links` and `motors` may be repeated, and a mechanism needn't have a motor.
+- A link's or a joint's name is a letter and then letters, digits, `_` or `-`, and isn't a keyword. A
+  pose's name is the rest of its line. No two links, two joints or two poses share a name.
+- `#` begins a comment, anywhere in a line. The rest has to be UTF-8 with no control characters.
+- There has to be at least one joint and one pose. A joint can't join a link to itself.
+- Joints have to connect all the links, since a loose one could drift while every joint was still.
+- No link is marked as the ground, since joint speeds are the same whichever is fixed.
+- A slider may be given an `at`, which makes no difference.
+- Only the first mistake is reported, and then no pose is.
+- Motions are led by motors where they can be, and otherwise by the joints that were declared first.
+  If motors have to keep in step, the later ones are given in terms of the earlier.
+- Loops are numbered in the order that their last joints were declared. That order decides which
+  equations are named as redundant, but not how many.
+- The figure after "about" is the only thing that's rounded, to four significant digits.
+- A square root may keep a square factor, if that's the square of a prime above 100.
