@@ -46,6 +46,8 @@ fn refusal_after_arm(text: Str) -> Text { refusal("{arm}{text}") }
 test refusal_after_arm {
   "ball B base hand"      => "5: expected links, hinge, slider, motors or pose"
   "hinge B base"          => "5: expected `hinge NAME LINK LINK`"
+  "slider B"              => "5: expected `slider NAME LINK LINK`"
+  "motors"                => "5: expected `motors JOINT...`"
   "hinge B base foot"     => "5: there's no link foot above this line"
   "hinge B base base"     => "5: B joins the link base to itself"
   "hinge reach base hand" => "5: there's already a joint reach"
