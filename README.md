@@ -67,8 +67,9 @@ For that description, the report's pose is:
   follow from those before them, and a flat loop has at least three. The number of motions is the
   one that counting joints gives, plus the number of redundant constraints.
 
-A mechanism of 1,000 joints takes about 0.1 s and 100 MB. Memory grows with the square of that count,
-and long numbers in many tangled loops take longer.
+A scissor lift of 1,000 joints takes about 0.1 s and 100 MB, and memory grows with the square of the
+number of joints. Tangled loops make the exact numbers long: 1,000 skew hinges that were placed at
+random, in 165 loops, took 25 s.
 
 ## What's proved
 For any loop equations, the solver is proved to get these right (`solve` in src/freedoms.stet):
