@@ -23,12 +23,15 @@
   `links` and `motors` may be repeated, and a mechanism needn't have a motor.
 - A link's or a joint's name is a letter and then letters, digits, `_` or `-`, and isn't a keyword. A
   pose's name is the rest of its line. No two links, two joints or two poses share a name.
-- `#` begins a comment, anywhere in a line. The rest has to be UTF-8 with no control characters.
+- `#` begins a comment, anywhere in a line. The rest has to be UTF-8 with no control characters,
+  except that a tab, a carriage return or a form feed counts as a space.
 - There has to be at least one joint and one pose. A joint can't join a link to itself.
 - Joints have to connect all the links, since a loose one could drift while every joint was still.
 - No link is marked as the ground, since joint speeds are the same whichever is fixed.
 - A slider may be given an `at`, which makes no difference.
-- Only the first mistake is reported, and then no pose is.
+- Only the first mistake is reported, reading from the top, and then no pose is. Something that's
+  missing, such as a joint for a loose link or a placement in a pose, is noticed where the
+  declarations or that pose end. Its message gives the line of the link or of the pose's heading.
 - Motions are led by motors where they can be, and otherwise by the joints that were declared first.
   If motors have to keep in step, the later ones are given in terms of the earlier.
 - Loops are numbered in the order that their last joints were declared. That order decides which

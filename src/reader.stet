@@ -7,9 +7,17 @@ import ./mechanism { Axis, Description, Joint, Kind, Mechanism, Placement, Point
 // Something that's wrong with a description. It has no line if it's about the whole of it.
 pub data Mistake { line: Int?, message: Text }
 
-type Line { number: Int, words: List<Text> }
+type Line { number: Int, words: List<Text>, is_utf8: Bool }
 
 fn Line.mistake(self, take message: Text) -> Mistake { Mistake { line: @number, message } }
+
+// Each line is checked as it's reached, so that a mistake on an earlier one is reported first.
+fn Line.check_characters(self) {
+  if not @is_utf8 { fail @mistake("the line isn't UTF-8") }
+  if @words.any(word => word.char_list().any(letter => letter.is_unsafe_to_print())) {
+    fail @mistake("the line has a control character")
+  }
+}
 
 const keywords: List<Text> = ["links", "hinge", "slider", "motors", "pose"]
 
@@ -22,10 +30,11 @@ pub fn read(bytes: [u8]) -> Description {
   var poses = List<Pose>(), names = Set<Text>()
   for index, start in starts {
     heading = lines[start]
-    pose = read_pose(mechanism, heading, lines[start + 1..starts.get(index + 1) else lines.size])
-    if names.has(pose.name) { fail heading.mistake("there's already a pose {pose.name}") }
-    names.add(pose.name)
-    poses.push(pose)
+    name = read_pose_name(heading)
+    if names.has(name) { fail heading.mistake("there's already a pose {name}") }
+    names.add(name)
+    body = lines[start + 1..starts.get(index + 1) else lines.size]
+    poses.push(Pose { name, placements: read_placements(mechanism, heading, body) })
   }
 
   Description { mechanism, poses }
@@ -37,13 +46,9 @@ fn split_lines(bytes: [u8]) -> List<Line> {
   for raw in (bytes.strip_prefix("\u{feff}") else bytes).split('\n') {
     number += 1
     (content, _) = raw.cut('#')
-    text = content.utf8() else fail Mistake { line: number, message: "the line isn't UTF-8" }
-    line = Line { number, words: text.words().map(word => copy word) }
-    if line.words.any(word => word.char_list().any(letter => letter.is_unsafe_to_print())) {
-      fail line.mistake("the line has a control character")
-    }
-
-    if not line.words.is_empty() { lines.push(line) }
+    words = content.words().map(word => word.utf8_lossy())
+    if words.is_empty() { continue }
+    lines.push(Line { number, words, is_utf8: content.utf8() is not none })
   }
 
   lines
@@ -65,6 +70,7 @@ type Link { index: Size, line: Int }
 fn read_mechanism(lines: [Line]) -> Mechanism {
   var parts = Parts {}
   for line in lines {
+    line.check_characters()
     match line.words {
       ["links", _, ..] => for name in line.words[1..] { parts.add_link(line, name) }
       ["motors", _, ..] => for name in line.words[1..] { parts.add_motor(line, name) }
@@ -138,13 +144,18 @@ fn check_name(line: Line, name: Str) {
   }
 }
 
-fn read_pose(mechanism: Mechanism, heading: Line, lines: [Line]) -> Pose {
+fn read_pose_name(heading: Line) -> Text {
+  heading.check_characters()
   name = heading.words[1..].join(" ")
   if name.is_empty() { fail heading.mistake("expected `pose NAME`") }
+  name
+}
 
+fn read_placements(mechanism: Mechanism, heading: Line, lines: [Line]) -> List<Placement> {
   kinds = Map.of(mechanism.joints, joint => (joint.name, joint.kind))
   var placed = Map<Text, Placement>()
   for line in lines {
+    line.check_characters()
     joint = line.words[0]
     if keywords.has(joint) {
       fail line.mistake("`{joint}` has to come before the first pose")
@@ -155,11 +166,9 @@ fn read_pose(mechanism: Mechanism, heading: Line, lines: [Line]) -> Pose {
     placed[joint] = read_placement(line, kind)
   }
 
-  placements = mechanism.joints.map(joint => {
+  mechanism.joints.map(joint => {
     placed.swap_remove(joint.name) else fail heading.mistake("this pose doesn't place {joint.name}")
   })
-
-  Pose { name, placements }
 }
 
 fn read_placement(line: Line, kind: Kind) -> Placement {

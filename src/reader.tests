@@ -8,7 +8,8 @@ const arm = """
 
 test "reads links, joints, motors and poses" {
   text = "{arm}pose half out\n reach axis 0.5 1/3 0\n shoulder at 1 -2/4 0.75 axis 0 0 -7\n"
-  description = read(each(text, text.replace("\n", "\r\n"), "\u{feff}{text}"))
+  spaced = text.replace(" ", each(" ", "\t", "\r", "\u{c}"))
+  description = read(each(spaced, spaced.replace("\n", "\r\n"), "\u{feff}{spaced}"))
   expect description.mechanism.links == ["base", "upper", "hand"]
   expect description.mechanism.joints == [
     Joint { name: "shoulder", kind: :hinge, from: 0, to: 1 },
@@ -82,4 +83,89 @@ test "a hinge needs a position" {
 test "two poses can't share a name" {
   pose = "pose p\nshoulder at 0 0 0 axis 0 0 1\nreach axis 1 0 0\n"
   expect refusal_after_arm(pose.repeat(2)) == "8: there's already a pose p"
+}
+
+test "a mistake is reported ahead of a bad character on a later line" {
+  bad_line: List<u8> = each(concat(["links c\u{1b}"]), concat(["pose ", [0xff]]))
+  expect refusal(concat(["links a b\nhinge A a a\n\n\n", bad_line]))
+    == "2: A joins the link a to itself"
+}
+
+test "a pose's repeated name is reported ahead of a mistake inside it" {
+  expect refusal_in_pose("reach axis 1 0 0\npose p\nelbow axis 1 0 0")
+    == "8: there's already a pose p"
+}
+
+test "what's missing is noticed where the declarations or the pose end" {
+  expect refusal_after_arm("links foot\nmotors elbow")
+    == "6: there's no joint elbow above this line"
+  expect refusal_after_arm("links foot\npose \u{1b}") == "5: no joints connect foot to base"
+  expect refusal_in_pose("raech axis 1 0 0") == "7: there's no joint raech"
+  expect refusal_in_pose("pose q\u{1b}") == "5: this pose doesn't place reach"
+}
+
+// Each line of a valid description, and some mistakes that could be made on it.
+const slips: List<(Text, List<Text>)> = [
+  ("links a b c", ["links a b a", "links a 2b"]),
+  ("hinge A a b", ["hinge A a a", "hinge A a", "hinge A a d"]),
+  ("slider B b c", ["slider A b c", "ball B b c"]),
+  ("motors A", ["motors C", "motors A A"]),
+  ("pose p", ["pose"]),
+  ("A at 0 0 0 axis 0 0 1", ["A axis 0 0 1", "A at 0 0 x axis 0 0 1", "links d"]),
+  ("B axis 1 0 0", ["B axis 0 0 0", "A at 0 0 0 axis 0 0 1"]),
+  ("pose q", ["pose p", "pose"]),
+  ("B axis 1 0 0", ["C axis 1 0 0", "B axis 1/0 0 0"]),
+  ("A at 0 0 0 axis 0 0 1", ["A at 0 0 0 axis 0 0 1 1"]),
+]
+
+fn wrong_versions(index: Size) -> List<List<u8>> {
+  (right, wrong) = slips[index]
+  wrong.map(line => concat([line])) + [concat([right, "\u{7}"]), concat([right, " ", [0xff]])]
+}
+
+test "of any two mistakes, the one on the earlier line is reported" {
+  valid = slips.map(((right, _)) => concat([right]))
+  expect refusal(valid.join("\n")) == "accepted"
+  for first in 0..slips.size {
+    for first_slip in wrong_versions(first) {
+      var once = copy valid
+      once[first] = first_slip
+      expected = refusal(once.join("\n"))
+      expect expected.starts_with("{first + 1}: ")
+      for second in first + 1..slips.size {
+        for second_slip in wrong_versions(second) {
+          var twice = copy once
+          twice[second] = second_slip
+          expect refusal(twice.join("\n")) == expected
+        }
+      }
+    }
+  }
+}
+
+type LinkNumber = Int where 0 <= it < 5
+
+test "a mechanism is accepted exactly when joints connect all its links" (
+  pairs: List<(LinkNumber, LinkNumber)>,
+) {
+  var ends: List<(Int, Int)> = [(0, 1)]
+  for (from, to) in pairs {
+    if from != to { ends.push((from, to)) }
+  }
+
+  var text = "links L0 L1 L2 L3 L4\n", pose = "pose p\n", reached = Set.of([0])
+  for index, (from, to) in ends {
+    text += "slider J{index} L{from} L{to}\n"
+    pose += "J{index} axis 1 0 0\n"
+  }
+
+  for _ in 0..5 {
+    for (from, to) in ends {
+      if reached.has(from) or reached.has(to) { reached.extend([from, to]) }
+    }
+  }
+
+  loose = [1, 2, 3, 4].first_where(link => not reached.has(link))
+  expect refusal(text + pose)
+    == if loose is some(link) { "1: no joints connect L{link} to L0" } else { "accepted" }
 }
