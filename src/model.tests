@@ -112,7 +112,7 @@ pub const prime = (1 << 61) - 1
 
 pub fn times(a: Int, b: Int) -> Int { Int(i128(a) * b % prime) }
 
-fn rank(equations: [Terms], unknowns: Int) -> Int {
+pub fn rank(equations: [Terms], unknowns: Int) -> Int {
   var rows = equations.map(terms => {
     var row = List.filled(unknowns, 0)
     for (unknown, coefficient) in terms { row[unknown] = (row[unknown] + coefficient) % prime }
