@@ -57,3 +57,33 @@ test "a speed agrees with floating point" (
     .rounded()
   expect rounded.to_float() is some(value) and (value / expected - 1.0).abs() <= 0.0005
 }
+
+// The figure is four digits times a power of ten. The speed has to be within half a unit of it.
+test "a speed of any size is rounded to the nearest four digits" (
+  rate: Int,
+  axis: [Part; 3],
+  lead_rate: Int,
+) {
+  if rate == 0 or lead_rate == 0 { return }
+  speed = speed_of(rate, axis.map(part => Int(part)), lead_rate, [1])
+  figure = speed.rounded()
+  expect figure.starts_with("-") == ((rate < 0) != (lead_rate < 0))
+  (mantissa, exponent) = figure.trim_prefix("-").cut('e')
+  some(digits) = mantissa.replace(".", "").to_int() else panic("these are digits")
+  some(power) = (exponent else "0").to_int() else panic("these are digits")
+  expect 1000 <= digits <= 9999
+
+  // Compare squares, and multiply everything by 10^60 to keep it whole.
+  unit = Integer.from_int(10).pow(60 + power - (mantissa.cut('.').1 else "").size)
+  doubled = Integer.from_int(rate).mul_int(2).mul(Integer.from_int(10).pow(60))
+  square = doubled.pow(2).mul_int(axis.sum(part => part * part))
+  expect square.compare(unit.mul_int(2 * digits - 1).mul_int(lead_rate).pow(2)) >= 0
+  expect square.compare(unit.mul_int(2 * digits + 1).mul_int(lead_rate).pow(2)) < 0
+}
+
+test "a root keeps no square factor, unless it's that of a prime above 100" {
+  for factor in 2..=100 {
+    root = square_root(Integer.from_int(factor * factor * 103))
+    expect "{root.whole} {root.radicand}" == "{factor} 103"
+  }
+}
