@@ -38,12 +38,6 @@ pub fn common_factor(numbers: [Integer]) -> Integer {
   if factor.is_zero() { unit } else { factor }
 }
 
-// The smallest whole numbers that have the same signs and the same ratios.
-pub fn lowest_terms(take numbers: List<Integer>) -> List<Integer> {
-  factor = common_factor(numbers)
-  divide_all(numbers, factor)
-}
-
 pub fn divide_all(take numbers: List<Integer>, factor: Integer) -> List<Integer> {
   claim result.size == (old numbers).size
   claim every i in 0..result.size {

@@ -1,4 +1,7 @@
-fn lowest(numbers: [Int]) -> Text { "{lowest_terms(numbers.map(n => Integer.from_int(n)))}" }
+fn lowest(numbers: [Int]) -> Text {
+  wholes = numbers.map(n => Integer.from_int(n))
+  "{divide_all(wholes, common_factor(wholes))}"
+}
 
 test lowest {
   [6, 0, -9] => "[2, 0, -3]"
