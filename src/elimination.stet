@@ -15,15 +15,24 @@ pub spec fn entry(numbers: [Integer], joint: Int) -> Int {
   if 0 <= joint < numbers.size { numbers[joint].value() } else { 0 }
 }
 
+// Any rates at all that a claim might try, even those that are too large for memory.
+pub spec data Trial { rates: List<Int> }
+
+pub spec fn Trial.at(self, joint: Int) -> Int {
+  if 0 <= joint < @rates.size { @rates[joint] } else { 0 }
+}
+
+pub spec fn as_trial(rates: [Integer]) -> Trial { Trial { rates: rates.map(rate => rate.value()) } }
+
 // The sum of an equation's first `count` terms.
-pub spec fn total(equation: [Integer], rates: [Integer], count: Int) -> Int {
+pub spec fn total(equation: [Integer], rates: Trial, count: Int) -> Int {
   decreases count
 
   if count <= 0 { return 0 }
-  total(equation, rates, count - 1) + entry(equation, count - 1) * entry(rates, count - 1)
+  total(equation, rates, count - 1) + entry(equation, count - 1) * rates.at(count - 1)
 }
 
-pub spec fn satisfies(rates: [Integer], equation: [Integer]) -> Bool {
+pub spec fn satisfies(rates: Trial, equation: [Integer]) -> Bool {
   total(equation, rates, equation.size) == 0
 }
 
@@ -52,7 +61,7 @@ spec fn is_solved_for(
     }
 }
 
-pub spec fn System.allows(self, rates: [Integer]) -> Bool {
+pub spec fn System.allows(self, rates: Trial) -> Bool {
   every pivot in 0..@solved_for.size {
     if @solved_for[pivot] is some(row) { satisfies(rates, row) }
   }
@@ -60,7 +69,7 @@ pub spec fn System.allows(self, rates: [Integer]) -> Bool {
 
 pub fn System.new(take is_motor: List<Bool>) -> System {
   claim result.is_motor == old is_motor
-  claim every rates: Rates { result.allows(rates) }
+  claim every rates: Trial { result.allows(rates) }
 
   solved_for = List<Equation?>.filled(is_motor.size, none)
   System { is_motor, solved_for }
@@ -72,19 +81,29 @@ pub fn System.is_free(self, joint: Int) -> Bool { @solved_for[joint] is none }
 pub fn System.add(edit self, equation: [Integer]) -> Bool {
   require equation.size == @is_motor.size
   claim @is_motor == old @is_motor
-  claim every rates: Rates {
+  claim every rates: Trial {
     @allows(rates) == ((old self).allows(rates) and satisfies(rates, equation))
   }
 
   claim if not result { identical(self, old self) }
+  claim if result {
+    any rates: Trial { (old self).allows(rates) and not satisfies(rates, equation) }
+  }
 
   reduced = @reduce(equation)
   pivot = choose_pivot(reduced, @is_motor) else {
-    prove every rates: Rates { satisfies(rates, reduced) } by {
+    prove every rates: Trial { satisfies(rates, reduced) } by {
       total_of_two(reduced, rates, -1, -2, reduced.size)
     }
 
     return false
+  }
+
+  // The equation is needed, since it rules out the motion that its pivot could have led.
+  spec ruled_out = @led_by(pivot)
+  prove @allows(ruled_out) and not satisfies(ruled_out, reduced) by {
+    @led_by_is_allowed(pivot)
+    total_of_two(reduced, ruled_out, pivot, -1, reduced.size)
   }
 
   for edit solved in @solved_for {
@@ -100,7 +119,7 @@ fn System.reduce(self, equation: [Integer]) -> Equation {
   proved require equation.size == @is_motor.size
   claim result.size == equation.size
   claim every joint in 0..result.size { @is_free(joint) or entry(result, joint) == 0 }
-  claim every rates: Rates {
+  claim every rates: Trial {
     if @allows(rates) { satisfies(rates, result) == satisfies(rates, equation) }
   }
 
@@ -151,7 +170,7 @@ fn cancel(equation: [Integer], using: [Integer], pivot: Int) -> Equation {
     if entry(using, joint) == 0 { (entry(result, joint) == 0) == (entry(equation, joint) == 0) }
   }
 
-  claim every rates: Rates {
+  claim every rates: Trial {
     if satisfies(rates, using) { satisfies(rates, result) == satisfies(rates, equation) }
   }
 
@@ -164,7 +183,7 @@ fn cancel(equation: [Integer], using: [Integer], pivot: Int) -> Equation {
 
   factor = integers.common_factor(combined)
   smallest = integers.divide_all(combined, factor)
-  prove every rates: Rates {
+  prove every rates: Trial {
     factor.value() * total(smallest, rates, equation.size)
       == scale.value() * total(equation, rates, equation.size)
         - amount.value() * total(using, rates, equation.size)
@@ -188,7 +207,7 @@ fn cancel(equation: [Integer], using: [Integer], pivot: Int) -> Equation {
 pub fn System.solution(self, lead: Int) -> Rates {
   require @is_free(lead)
   claim result.size == @is_motor.size and entry(result, lead) > 0
-  claim @allows(result)
+  claim @allows(as_trial(result))
   claim every joint in 0..result.size {
     if joint != lead and @is_free(joint) { entry(result, joint) == 0 }
   }
@@ -206,9 +225,9 @@ pub fn System.solution(self, lead: Int) -> Rates {
   })
 
   prove every pivot in 0..@solved_for.size {
-    if @solved_for[pivot] is some(row) { satisfies(rates, row) }
+    if @solved_for[pivot] is some(row) { satisfies(as_trial(rates), row) }
   } by {
-    if @solved_for[pivot] is some(row) { total_of_two(row, rates, pivot, lead, row.size) }
+    if @solved_for[pivot] is some(row) { total_of_two(row, as_trial(rates), pivot, lead, row.size) }
   }
 
   rates

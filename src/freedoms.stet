@@ -1,6 +1,5 @@
 // Works out how a mechanism can move at one pose, and whether its motors control it.
-import big { Integer }
-import ./elimination { Equation, Rates, System, entry, satisfies }
+import ./elimination { Equation, Rates, System, Trial, as_trial, entry, satisfies }
 import ./mechanism { Joint }
 
 // Each independent motion is led by a joint that's still in all the others.
@@ -16,31 +15,38 @@ pub fn Freedoms.is_controlled(self) -> Bool { @held.is_empty() }
 
 pub fn Freedoms.motions(self) -> List<Motion> { @driven + @held }
 
-spec fn closes_loops(rates: [Integer], equations: [Equation]) -> Bool {
+spec fn closes_loops(rates: Trial, equations: [Equation]) -> Bool {
   every equation in equations { satisfies(rates, equation) }
 }
 
-spec fn is_still(rates: [Integer], joints: [Joint]) -> Bool {
-  every index in 0..joints.size { entry(rates, index) == 0 }
+spec fn is_still(rates: Trial, joints: [Joint]) -> Bool {
+  every index in 0..joints.size { rates.at(index) == 0 }
 }
 
-spec fn holds_motors(rates: [Integer], joints: [Joint]) -> Bool {
-  every index, joint in joints { not joint.is_motor or entry(rates, index) == 0 }
+spec fn holds_motors(rates: Trial, joints: [Joint]) -> Bool {
+  every index, joint in joints { not joint.is_motor or rates.at(index) == 0 }
 }
 
-spec fn satisfies_needed(rates: [Integer], equations: [Equation], is_redundant: [Bool]) -> Bool {
+spec fn satisfies_needed(rates: Trial, equations: [Equation], is_redundant: [Bool]) -> Bool {
   is_redundant.size == equations.size
     and every index, equation in equations { is_redundant[index] or satisfies(rates, equation) }
 }
 
+// Whatever satisfies the equations before this one satisfies it too.
+spec fn follows_from_earlier(equations: [Equation], index: Int) -> Bool {
+  0 <= index < equations.size and every rates: Trial {
+    if closes_loops(rates, equations[..index]) { satisfies(rates, equations[index]) }
+  }
+}
+
 spec fn is_real(motion: Motion, joints: [Joint], equations: [Equation]) -> Bool {
   motion.rates.size == joints.size
-    and closes_loops(motion.rates, equations)
+    and closes_loops(as_trial(motion.rates), equations)
     and entry(motion.rates, motion.lead) > 0
 }
 
-spec fn stops_leads(rates: [Integer], motions: [Motion]) -> Bool {
-  every motion in motions { entry(rates, motion.lead) == 0 }
+spec fn stops_leads(rates: Trial, motions: [Motion]) -> Bool {
+  every motion in motions { rates.at(motion.lead) == 0 }
 }
 
 spec fn are_independent(motions: [Motion]) -> Bool {
@@ -55,21 +61,21 @@ pub fn solve(joints: [Joint], equations: [Equation]) -> Freedoms {
 
   // If the pose is called controlled, holding the motors stops every joint.
   claim if result.is_controlled() {
-    every rates: Rates {
+    every rates: Trial {
       if closes_loops(rates, equations) and holds_motors(rates, joints) { is_still(rates, joints) }
     }
   }
 
   // Otherwise there's a held motion to show for it, and no held motion moves a motor.
   claim (result.is_controlled() or result.held.size > 0)
-    and every motion in result.held { holds_motors(motion.rates, joints) }
+    and every motion in result.held { holds_motors(as_trial(motion.rates), joints) }
 
   // No motion is a combination of the others, since each is alone in moving its lead.
   claim are_independent(result.driven + result.held)
 
   // None is missing. Take any solution, subtract the combination of these motions that has the same
   // rates at the leads, and nothing is left.
-  claim every rates: Rates {
+  claim every rates: Trial {
     if closes_loops(rates, equations) and stops_leads(rates, result.driven + result.held) {
       is_still(rates, joints)
     }
@@ -77,18 +83,26 @@ pub fn solve(joints: [Joint], equations: [Equation]) -> Freedoms {
 
   // All the redundant equations could be dropped at once, and no new motion would appear.
   claim result.is_redundant.size == equations.size
-  claim every rates: Rates {
+  claim every rates: Trial {
     if satisfies_needed(rates, equations, result.is_redundant) { closes_loops(rates, equations) }
   }
 
+  // No redundant equation is missed.
+  claim every index, flag in result.is_redundant { flag == follows_from_earlier(equations, index) }
+
   var system = System(joints.map(joint => joint.is_motor)), is_redundant = List<Bool>()
   for index, equation in equations {
-    invariant every rates: Rates {
+    invariant every rates: Trial {
       system.allows(rates) == closes_loops(rates, equations[..index])
     }
 
-    invariant every rates: Rates {
+    invariant every rates: Trial {
       if satisfies_needed(rates, equations[..index], is_redundant) { system.allows(rates) }
+    }
+
+    invariant is_redundant.size == index
+    invariant every earlier, flag in is_redundant {
+      flag == follows_from_earlier(equations, earlier)
     }
 
     is_redundant.push(not system.add(equation))
@@ -102,7 +116,7 @@ pub fn solve(joints: [Joint], equations: [Equation]) -> Freedoms {
 
     invariant every motion in held {
       motion.lead < lead
-        and holds_motors(motion.rates, joints)
+        and holds_motors(as_trial(motion.rates), joints)
         and not joints[motion.lead].is_motor
         and is_basic(motion, system)
     }
@@ -119,7 +133,7 @@ pub fn solve(joints: [Joint], equations: [Equation]) -> Freedoms {
     if joint.is_motor { driven.push(motion) } else { held.push(motion) }
   }
 
-  prove every rates: Rates {
+  prove every rates: Trial {
     if system.allows(rates) and stops_leads(rates, driven) and stops_leads(rates, held) {
       is_still(rates, joints)
     }
@@ -136,7 +150,7 @@ pub fn solve(joints: [Joint], equations: [Equation]) -> Freedoms {
 spec fn is_basic(motion: Motion, system: System) -> Bool {
   motion.lead < system.is_motor.size
     and system.is_free(motion.lead)
-    and system.allows(motion.rates)
+    and system.allows(as_trial(motion.rates))
     and motion.rates.size == system.is_motor.size
     and entry(motion.rates, motion.lead) > 0
     and every joint in 0..system.is_motor.size {
