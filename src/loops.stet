@@ -1,11 +1,67 @@
 // Finds a mechanism's closed loops.
-import ./mechanism { Mechanism }
+part proofs/loops
+
+import ./mechanism { Joint, Mechanism }
 
 // Crosses a joint. Going forward leads from its first link to its second.
 pub data Step { joint: Size, is_forward: Bool }
 
 // A walk that ends at the link where it began.
 pub type Loop = List<Step>
+
+// The step leads from the link `start` to the link `end`.
+pub spec fn crosses(step: Step, joints: [Joint], start: Int, end: Int) -> Bool {
+  joint = joints.get(step.joint) else return false
+  if step.is_forward {
+    joint.from == start and joint.to == end
+  } else {
+    joint.to == start and joint.from == end
+  }
+}
+
+// Each step begins at the link where the one before it ended.
+pub spec fn is_walk(steps: [Step], joints: [Joint], start: Int, end: Int) -> Bool {
+  last = steps.last() else return start == end
+  joint = joints.get(last.joint) else return false
+  previous = if last.is_forward { joint.from } else { joint.to }
+  crosses(last, joints, previous, end) and is_walk(steps[..steps.size - 1], joints, start, previous)
+}
+
+// The walk ends by crossing a joint backward, to the link where it began.
+pub spec fn is_closed(steps: [Step], joints: [Joint]) -> Bool {
+  last = steps.last() else return false
+  joint = joints.get(last.joint) else return false
+  is_walk(steps, joints, joint.from, joint.from)
+}
+
+// What crossing each joint forward adds to some quantity, such as how fast a link turns about x.
+pub spec data Gains { by_joint: List<Int> }
+
+pub spec fn Gains.at(self, joint: Int) -> Int { @by_joint.get(joint) else 0 }
+
+pub spec fn Gains.along(self, steps: [Step]) -> Int {
+  last = steps.last() else return 0
+  gain = if last.is_forward { @at(last.joint) } else { -@at(last.joint) }
+  @along(steps[..steps.size - 1]) + gain
+}
+
+// Each link has a level of the quantity, and each joint's gain is the difference between two.
+pub spec fn Gains.fit(self, levels: [Int], joints: [Joint]) -> Bool {
+  every index, joint in joints {
+    joint.from < levels.size
+      and joint.to < levels.size
+      and levels[joint.to] - levels[joint.from] == @at(index)
+  }
+}
+
+// Gains that cancel around these loops are those of some levels. So they cancel around any other.
+pub spec fn are_complete(loops: [Loop], mechanism: Mechanism) -> Bool {
+  every gains: Gains {
+    if every steps in loops { gains.along(steps) == 0 } {
+      gains.fit(gains.levels(mechanism), mechanism.joints)
+    }
+  }
+}
 
 // A step, and the link at its far end.
 type Exit { step: Step, link: Size }
@@ -14,11 +70,27 @@ type Exit { step: Step, link: Size }
 // path between them. Every other closed loop is a sum of these, so its equations follow from
 // theirs.
 pub fn find(mechanism: Mechanism) -> List<Loop> {
+  claim every steps in result { is_closed(steps, mechanism.joints) }
+  claim are_complete(result, mechanism)
+
+  joints = mechanism.joints
   var loops = List<Loop>(), exits = List.filled(mechanism.links.size, List<Exit>())
-  for index, joint in mechanism.joints {
+  for index, joint in joints {
+    invariant exits.size == mechanism.links.size
+    invariant are_real(exits, joints, index)
+    invariant are_all_listed(exits, joints, index)
+    invariant every steps in loops { is_closed(steps, joints) }
+    invariant covers(loops, joints, index)
+
     forward = Step { joint: index, is_forward: true }
     backward = Step { joint: index, is_forward: false }
-    if shortest_path(exits, joint.from, joint.to) is some(path) { loops.push(path + [backward]) }
+    if shortest_path(exits, joints, index) is some(path) {
+      proof loop_covers_joint(loops, joints, index, path)
+      loops.push(path + [backward])
+    } else {
+      proof bridge_needs_no_loop(loops, joints, index)
+    }
+
     exits[joint.from].push(Exit { step: forward, link: joint.to })
     exits[joint.to].push(Exit { step: backward, link: joint.from })
   }
@@ -26,13 +98,42 @@ pub fn find(mechanism: Mechanism) -> List<Loop> {
   loops
 }
 
-// Searches outward from the goal, so that each link that's reached knows its next step toward it.
-fn shortest_path(exits: [List<Exit>], start: Size, goal: Size) -> List<Step>? {
+// Finds a way from a joint's first link to its second, by the joints before it. It searches outward
+// from the goal, so that each link that's reached knows its next step toward it.
+fn shortest_path(exits: [List<Exit>], joints: [Joint], index: Size) -> List<Step>? {
+  proved require index < joints.size
+  proved require are_real(exits, joints, index) and are_all_listed(exits, joints, index)
+  spec joint = joints[index]
+  claim if result is some(path) {
+    is_walk(path, joints, joint.from, joint.to) and every step in path { step.joint < index }
+  } else {
+    group(joints, index, joint.from) != group(joints, index, joint.to)
+  }
+
+  (start, goal) = (joints[index].from, joints[index].to)
   var toward_goal = Map<Size, Exit>(), waiting = Deque<Size>()
   waiting.push_back(goal)
   while not toward_goal.has(start) {
-    link = try waiting.pop_front()
-    for exit in exits[link] {
+    invariant leads_to(goal, toward_goal, joints, index)
+    invariant every link in waiting.items() { is_reached(link, goal, toward_goal) }
+    invariant every other in 0..exits.size {
+      waiting.items().has(other) or is_explored(other, exits, goal, toward_goal)
+    }
+
+    link = waiting.pop_front() else {
+      proof search_stays_in_group(exits, joints, index, goal, toward_goal, start)
+      proof search_stays_in_group(exits, joints, index, goal, toward_goal, goal)
+      return none
+    }
+
+    for done, exit in exits[link] {
+      invariant leads_to(goal, toward_goal, joints, index) and is_reached(link, goal, toward_goal)
+      invariant every other in waiting.items() { is_reached(other, goal, toward_goal) }
+      invariant every i in 0..done { is_reached(exits[link][i].link, goal, toward_goal) }
+      invariant every other in 0..exits.size {
+        other == link or waiting.items().has(other) or is_explored(other, exits, goal, toward_goal)
+      }
+
       if exit.link == goal or toward_goal.has(exit.link) { continue }
       back = Step { joint: exit.step.joint, is_forward: not exit.step.is_forward }
       toward_goal[exit.link] = Exit { step: back, link }
@@ -42,6 +143,9 @@ fn shortest_path(exits: [List<Exit>], start: Size, goal: Size) -> List<Step>? {
 
   var path = List<Step>(), here = start
   while toward_goal.get(here) is some(exit) {
+    invariant is_reached(here, goal, toward_goal) and is_walk(path, joints, start, here)
+    invariant every step in path { step.joint < index }
+
     path.push(exit.step)
     here = exit.link
   }

@@ -103,9 +103,9 @@ fn Parts.add_link(edit self, line: Line, name: Str) {
 fn Parts.add_joint(edit self, line: Line, kind: Kind, name: Str, from: Str, to: Str) {
   check_name(line, name)
   if @joints.has(name) { fail line.mistake("there's already a joint {name}") }
-  joint = Joint { name, kind, from: @link_index(line, from), to: @link_index(line, to) }
-  if joint.from == joint.to { fail line.mistake("{name} joins the link {from} to itself") }
-  @joints[name] = joint
+  (first, second) = (@link_index(line, from), @link_index(line, to))
+  if first == second { fail line.mistake("{name} joins the link {from} to itself") }
+  @joints[name] = Joint { name, kind, from: first, to: second }
 }
 
 fn Parts.link_index(self, line: Line, name: Str) -> Size {
