@@ -30,7 +30,7 @@ spec fn term_before(equation: [Integer], rates: Trial, joint: Int, count: Int) -
 }
 
 // If all but two terms are zero, the total is the sum of those. A negative joint has no term.
-proof fn total_of_two(equation: [Integer], rates: Trial, one: Int, other: Int, count: Int) {
+pub proof fn total_of_two(equation: [Integer], rates: Trial, one: Int, other: Int, count: Int) {
   require one != other
   require every joint in 0..count {
     joint == one or joint == other or entry(equation, joint) == 0 or rates.at(joint) == 0

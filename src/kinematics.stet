@@ -1,0 +1,105 @@
+// What it means for a mechanism to move. Only claims use this, and it knows nothing of loops.
+//
+// Lengths are counted in a unit that's small enough to make every coordinate whole. A joint's rate
+// is its speed divided by the length of its axis.
+part proofs/kinematics
+
+import ./elimination { Trial }
+import ./fraction { Fraction }
+import ./mechanism { Kind, Mechanism, Placement, Pose }
+
+pub spec data Vector { x: Int = 0, y: Int = 0, z: Int = 0 }
+
+pub spec fn Vector.plus(self, other: Vector) -> Vector {
+  Vector { x: @x + other.x, y: @y + other.y, z: @z + other.z }
+}
+
+pub spec fn Vector.times(self, factor: Int) -> Vector {
+  Vector { x: @x * factor, y: @y * factor, z: @z * factor }
+}
+
+pub spec fn Vector.cross(self, other: Vector) -> Vector {
+  Vector {
+    x: @y * other.z - @z * other.y,
+    y: @z * other.x - @x * other.z,
+    z: @x * other.y - @y * other.x,
+  }
+}
+
+// How many of the small units make one of the description's.
+pub spec fn scale(pose: Pose) -> Int {
+  opaque
+
+  claim result > 0
+
+  denominators(pose.placements)
+}
+
+// One coordinate of a joint's position, in the small units.
+pub spec fn coordinate(pose: Pose, joint: Int, part: Int) -> Int {
+  opaque
+
+  require 0 <= joint < pose.placements.size, 0 <= part < 3
+  claim pose.placements[joint].position[part].is_ratio(result, scale(pose)) by {
+    denominator_divides(pose.placements, joint, part)
+    unfold scale(pose)
+  }
+
+  number = pose.placements[joint].position[part]
+  number.numerator.value() * other_denominators(pose.placements, joint, part)
+}
+
+pub spec fn position(pose: Pose, joint: Int) -> Vector {
+  if not 0 <= joint < pose.placements.size { return Vector {} }
+  Vector {
+    x: coordinate(pose, joint, 0),
+    y: coordinate(pose, joint, 1),
+    z: coordinate(pose, joint, 2),
+  }
+}
+
+pub spec fn axis(pose: Pose, joint: Int) -> Vector {
+  placement = pose.placements.get(joint) else return Vector {}
+  Vector {
+    x: placement.axis[0].value(),
+    y: placement.axis[1].value(),
+    z: placement.axis[2].value(),
+  }
+}
+
+// How a rigid link moves: its angular velocity, and the velocity of its point at the origin.
+pub spec data Velocity { spin: Vector = Vector {}, drift: Vector = Vector {} }
+
+pub spec fn Velocity.at(self, point: Vector) -> Vector { @drift.plus(@spin.cross(point)) }
+
+// The two links move just as the joint between them allows, at this rate. A hinge's links stay
+// together at its position, and a slider's don't turn against each other.
+pub spec fn allows(
+  kind: Kind,
+  pose: Pose,
+  joint: Int,
+  rate: Int,
+  first: Velocity,
+  second: Velocity,
+) -> Bool {
+  point = position(pose, joint)
+  motion = axis(pose, joint).times(rate)
+  match kind {
+    :hinge => second.spin == first.spin.plus(motion) and second.at(point) == first.at(point)
+    :slider => second.spin == first.spin
+      and second.at(point) == first.at(point).plus(motion.times(scale(pose)))
+  }
+}
+
+pub spec data Movement { by_link: List<Velocity> }
+
+pub spec fn Movement.has_rates(self, rates: Trial, mechanism: Mechanism, pose: Pose) -> Bool {
+  @by_link.size == mechanism.links.size and every index, joint in mechanism.joints {
+    allows(joint.kind, pose, index, rates.at(index), @by_link[joint.from], @by_link[joint.to])
+  }
+}
+
+// The links can move so that the joints have these rates, and none is pulled apart.
+pub spec fn is_possible(rates: Trial, mechanism: Mechanism, pose: Pose) -> Bool {
+  any movement: Movement { movement.has_rates(rates, mechanism, pose) }
+}
