@@ -15,7 +15,7 @@ pub fn Freedoms.is_controlled(self) -> Bool { @held.is_empty() }
 
 pub fn Freedoms.motions(self) -> List<Motion> { @driven + @held }
 
-spec fn closes_loops(rates: Trial, equations: [Equation]) -> Bool {
+pub spec fn closes_loops(rates: Trial, equations: [Equation]) -> Bool {
   every equation in equations { satisfies(rates, equation) }
 }
 

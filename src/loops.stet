@@ -63,6 +63,10 @@ pub spec fn are_complete(loops: [Loop], mechanism: Mechanism) -> Bool {
   }
 }
 
+pub spec fn are_loops_of(loops: [Loop], mechanism: Mechanism) -> Bool {
+  (every steps in loops { is_closed(steps, mechanism.joints) }) and are_complete(loops, mechanism)
+}
+
 // A step, and the link at its far end.
 type Exit { step: Step, link: Size }
 
@@ -70,8 +74,7 @@ type Exit { step: Step, link: Size }
 // path between them. Every other closed loop is a sum of these, so its equations follow from
 // theirs.
 pub fn find(mechanism: Mechanism) -> List<Loop> {
-  claim every steps in result { is_closed(steps, mechanism.joints) }
-  claim are_complete(result, mechanism)
+  claim are_loops_of(result, mechanism)
 
   joints = mechanism.joints
   var loops = List<Loop>(), exits = List.filled(mechanism.links.size, List<Exit>())

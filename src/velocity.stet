@@ -7,8 +7,9 @@ part proofs/velocity
 import big { Integer }
 import ./elimination { Equation, Trial, entry, satisfies, total, total_of_two }
 import ./fraction { Fraction, Multiplier, are_multiples }
+import ./freedoms { closes_loops }
 import ./integers
-import ./kinematics { Velocity, coordinate }
+import ./kinematics { Movement, Vector, Velocity, coordinate }
 import ./loops { Gains, Loop, Step }
 import ./mechanism { Kind, Mechanism, Placement, Pose }
 
@@ -224,13 +225,25 @@ pub spec fn are_equations_of(
 }
 
 pub fn equations(mechanism: Mechanism, closed_loops: [Loop], pose: Pose) -> List<Equation> {
+  proved require loops.are_loops_of(closed_loops, mechanism)
   claim are_equations_of(result, closed_loops, mechanism, pose)
+
+  // The equations allow every motion that the mechanism has, and no other.
+  claim every rates: Trial {
+    closes_loops(rates, result) == kinematics.is_possible(rates, mechanism, pose)
+  }
 
   var written = List<Equation>()
   for index, steps in closed_loops {
     invariant are_equations_of(written, closed_loops[..index], mechanism, pose)
 
     written.append(loop_equations(mechanism, pose, steps))
+  }
+
+  prove every rates: Trial {
+    closes_loops(rates, written) == kinematics.is_possible(rates, mechanism, pose)
+  } by {
+    equations_are_the_mechanisms(written, closed_loops, mechanism, pose, rates)
   }
 
   written

@@ -1,4 +1,5 @@
-// Why a loop's equations say that its joints' motions cancel.
+// Why a loop's equations say that its joints' motions cancel, and why that's all that a
+// mechanism asks of them.
 part of velocity
 
 // A shift is counted in the small units of length, and a turn has no length in it.
@@ -171,4 +172,260 @@ proof fn difference_is_ratio(
   prove (a * d - c * b) * below == (first_above - second_above) * (b * d)
   prove difference.numerator.value() * below * (b * d)
     == (first_above - second_above) * difference.denominator.value() * (b * d)
+}
+
+spec fn differ_by(first: Velocity, second: Velocity, rate: Int, unit: Velocity) -> Bool {
+  second.spin == first.spin.plus(unit.spin.times(rate))
+    and second.drift == first.drift.plus(unit.drift.times(rate))
+}
+
+proof fn differ_by_direction(first: Velocity, second: Velocity, rate: Int, unit: Velocity) {
+  claim differ_by(first, second, rate, unit) == every direction in Direction.all {
+    part_of(second, direction) - part_of(first, direction) == rate * part_of(unit, direction)
+  }
+}
+
+// Links that share a hinge's point have drifts that differ by the moment of its axis.
+proof fn hinge_keeps_point(
+  first: Velocity,
+  second: Velocity,
+  rate: Int,
+  point: Vector,
+  axis: Vector,
+) {
+  require second.spin == first.spin.plus(axis.times(rate))
+  claim (second.at(point) == first.at(point))
+    == (second.drift == first.drift.plus(point.cross(axis).times(rate)))
+}
+
+// A joint allows its links just those velocities that differ by a multiple of its own.
+proof fn joint_by_direction(
+  kind: Kind,
+  pose: Pose,
+  joint: Int,
+  rate: Int,
+  first: Velocity,
+  second: Velocity,
+) {
+  claim kinematics.allows(kind, pose, joint, rate, first, second)
+    == every direction in Direction.all {
+      part_of(second, direction) - part_of(first, direction)
+        == rate * part_of(unit_velocity(kind, pose, joint), direction)
+    }
+
+  (point, axis) = (kinematics.position(pose, joint), kinematics.axis(pose, joint))
+  unit = unit_velocity(kind, pose, joint)
+  prove kinematics.allows(kind, pose, joint, rate, first, second)
+      == differ_by(first, second, rate, unit) by {
+    if second.spin == first.spin.plus(axis.times(rate)) {
+      hinge_keeps_point(first, second, rate, point, axis)
+    }
+
+    cases kind
+  }
+
+  differ_by_direction(first, second, rate, unit)
+}
+
+spec fn levels_in(movement: Movement, direction: Direction) -> [Int] {
+  movement.by_link.map(velocity => part_of(velocity, direction))
+}
+
+spec fn fits_in(
+  direction: Direction,
+  movement: Movement,
+  rates: Trial,
+  mechanism: Mechanism,
+  pose: Pose,
+) -> Bool {
+  gains(rates, mechanism, pose, direction).fit(levels_in(movement, direction), mechanism.joints)
+}
+
+proof fn movement_fits(
+  direction: Direction,
+  movement: Movement,
+  rates: Trial,
+  mechanism: Mechanism,
+  pose: Pose,
+) {
+  require movement.has_rates(rates, mechanism, pose)
+  claim fits_in(direction, movement, rates, mechanism, pose)
+
+  levels = levels_in(movement, direction)
+  prove every index, joint in mechanism.joints {
+    levels[joint.to] - levels[joint.from] == gains(rates, mechanism, pose, direction).at(index)
+  } by {
+    joint_by_direction(
+      joint.kind,
+      pose,
+      index,
+      rates.at(index),
+      movement.by_link[joint.from],
+      movement.by_link[joint.to],
+    )
+  }
+}
+
+spec fn cancels_around(
+  closed_loops: [Loop],
+  rates: Trial,
+  mechanism: Mechanism,
+  pose: Pose,
+) -> Bool {
+  every direction: Direction {
+    every steps in closed_loops { gains(rates, mechanism, pose, direction).along(steps) == 0 }
+  }
+}
+
+proof fn movement_cancels(
+  closed_loops: [Loop],
+  movement: Movement,
+  rates: Trial,
+  mechanism: Mechanism,
+  pose: Pose,
+) {
+  require loops.are_loops_of(closed_loops, mechanism) and movement.has_rates(rates, mechanism, pose)
+  claim cancels_around(closed_loops, rates, mechanism, pose)
+
+  prove every direction: Direction {
+    every steps in closed_loops { gains(rates, mechanism, pose, direction).along(steps) == 0 }
+  } by {
+    movement_fits(direction, movement, rates, mechanism, pose)
+    start = mechanism.joints[steps[steps.size - 1].joint].from
+    levels = levels_in(movement, direction)
+    gains(rates, mechanism, pose, direction).add_up(levels, mechanism.joints, steps, start, start)
+  }
+}
+
+spec fn level_of(
+  link: Int,
+  direction: Direction,
+  rates: Trial,
+  mechanism: Mechanism,
+  pose: Pose,
+) -> Int {
+  opaque
+
+  gains(rates, mechanism, pose, direction).levels(mechanism).get(link) else 0
+}
+
+// Each link's velocity, as the joints' motions add up to it.
+spec fn movement_at(rates: Trial, mechanism: Mechanism, pose: Pose) -> Movement {
+  by_link = range_list(0, mechanism.links.size).map(link => Velocity {
+    spin: Vector {
+      x: level_of(link, :turn_x, rates, mechanism, pose),
+      y: level_of(link, :turn_y, rates, mechanism, pose),
+      z: level_of(link, :turn_z, rates, mechanism, pose),
+    },
+    drift: Vector {
+      x: level_of(link, :shift_x, rates, mechanism, pose),
+      y: level_of(link, :shift_y, rates, mechanism, pose),
+      z: level_of(link, :shift_z, rates, mechanism, pose),
+    },
+  })
+
+  Movement { by_link }
+}
+
+proof fn levels_differ_by_gain(
+  index: Int,
+  direction: Direction,
+  rates: Trial,
+  mechanism: Mechanism,
+  pose: Pose,
+) {
+  spec all = gains(rates, mechanism, pose, direction)
+
+  require 0 <= index < mechanism.joints.size and all.fit(all.levels(mechanism), mechanism.joints)
+
+  spec joint = mechanism.joints[index]
+  spec by_link = movement_at(rates, mechanism, pose).by_link
+  claim part_of(by_link[joint.to], direction) - part_of(by_link[joint.from], direction)
+    == rates.at(index) * part_of(unit_velocity(joint.kind, pose, index), direction)
+
+  prove part_of(by_link[joint.to], direction)
+    == level_of(joint.to, direction, rates, mechanism, pose)
+  prove part_of(by_link[joint.from], direction)
+    == level_of(joint.from, direction, rates, mechanism, pose)
+}
+
+proof fn canceling_rates_move(
+  closed_loops: [Loop],
+  rates: Trial,
+  mechanism: Mechanism,
+  pose: Pose,
+) {
+  require loops.are_loops_of(closed_loops, mechanism)
+    and cancels_around(closed_loops, rates, mechanism, pose)
+  claim movement_at(rates, mechanism, pose).has_rates(rates, mechanism, pose)
+
+  by_link = movement_at(rates, mechanism, pose).by_link
+  prove every index, joint in mechanism.joints {
+    kinematics.allows(
+      joint.kind,
+      pose,
+      index,
+      rates.at(index),
+      by_link[joint.from],
+      by_link[joint.to],
+    )
+  } by {
+    prove every direction: Direction {
+      part_of(by_link[joint.to], direction) - part_of(by_link[joint.from], direction)
+        == rates.at(index) * part_of(unit_velocity(joint.kind, pose, index), direction)
+    } by {
+      levels_differ_by_gain(index, direction, rates, mechanism, pose)
+    }
+
+    joint_by_direction(
+      joint.kind,
+      pose,
+      index,
+      rates.at(index),
+      by_link[joint.from],
+      by_link[joint.to],
+    )
+  }
+}
+
+proof fn equations_cancel(
+  equations: [Equation],
+  closed_loops: [Loop],
+  mechanism: Mechanism,
+  pose: Pose,
+  rates: Trial,
+) {
+  require are_equations_of(equations, closed_loops, mechanism, pose)
+  claim closes_loops(rates, equations) == cancels_around(closed_loops, rates, mechanism, pose)
+
+  if cancels_around(closed_loops, rates, mechanism, pose) {
+    prove every index, equation in equations { satisfies(rates, equation) } by {
+      direction = Direction.all[index % 6]
+      prove 6 * (index / 6) + Int(direction) == index
+      prove is_equation_of(equation, closed_loops[index / 6], direction, mechanism, pose)
+    }
+  }
+}
+
+proof fn equations_are_the_mechanisms(
+  equations: [Equation],
+  closed_loops: [Loop],
+  mechanism: Mechanism,
+  pose: Pose,
+  rates: Trial,
+) {
+  require loops.are_loops_of(closed_loops, mechanism)
+  require are_equations_of(equations, closed_loops, mechanism, pose)
+  claim closes_loops(rates, equations) == kinematics.is_possible(rates, mechanism, pose)
+
+  equations_cancel(equations, closed_loops, mechanism, pose, rates)
+  if closes_loops(rates, equations) {
+    canceling_rates_move(closed_loops, rates, mechanism, pose)
+  } else {
+    prove every movement: Movement { not movement.has_rates(rates, mechanism, pose) } by {
+      if movement.has_rates(rates, mechanism, pose) {
+        movement_cancels(closed_loops, movement, rates, mechanism, pose)
+      }
+    }
+  }
 }
