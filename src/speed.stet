@@ -1,4 +1,6 @@
 // One joint's speed relative to another's. An axis's length can put a square root in it.
+part proofs/speed
+
 import big { Integer }
 import ./fraction { Fraction }
 import ./integers
@@ -7,38 +9,105 @@ import ./integers
 // rational.
 pub data Speed { factor: Fraction, radicand: Integer }
 
+pub spec fn square_of_length(axis: [Integer]) -> Int {
+  claim result >= 0
+
+  last = axis.last() else return 0
+  square_of_length(axis[..axis.size - 1]) + last.value() * last.value()
+}
+
+// Its value is above * sqrt(above_square) / (below * sqrt(below_square)), since the two have the
+// same sign and the same square.
+pub spec fn Speed.is_ratio(
+  self,
+  above: Int,
+  above_square: Int,
+  below: Int,
+  below_square: Int,
+) -> Bool {
+  opaque
+
+  (top, bottom) = (@factor.numerator.value() * below, @factor.denominator.value() * above)
+  @radicand.value() > 0
+    and below != 0
+    and below_square > 0
+    and (top > 0) == (bottom > 0)
+    and (top < 0) == (bottom < 0)
+    and top * top * @radicand.value() * below_square == bottom * bottom * above_square
+}
+
 // The speed of a joint when the lead joint's is 1. Each one's speed is its rate times the length of
 // its axis.
 pub fn relative(rate: Integer, axis: [Integer], lead_rate: Integer, lead_axis: [Integer]) -> Speed {
+  proved require square_of_length(axis) > 0
+  claim result.is_ratio(
+    rate.value(),
+    square_of_length(axis),
+    lead_rate.value(),
+    square_of_length(lead_axis),
+  )
+
   // With the ratio of the squared lengths as a/b, that of the lengths is sqrt(a) * sqrt(b) / b.
   ratio = Fraction(squared_length(axis), squared_length(lead_axis))
   above = square_root(ratio.numerator)
   below = square_root(ratio.denominator)
-  Speed {
+  speed = Speed {
     factor: Fraction(rate.mul(above.whole).mul(below.whole), lead_rate.mul(ratio.denominator)),
     radicand: above.radicand.mul(below.radicand),
   }
+
+  proof roots_give_ratio(
+    speed,
+    ratio,
+    above,
+    below,
+    rate.value(),
+    square_of_length(axis),
+    lead_rate.value(),
+    square_of_length(lead_axis),
+  )
+  speed
 }
 
 fn squared_length(axis: [Integer]) -> Integer {
+  claim result.value() == square_of_length(axis)
+
   var sum = integers.zero()
-  for part in axis { sum = sum.add(part.mul(part)) }
+  for index, part in axis {
+    invariant sum.value() == square_of_length(axis[..index])
+
+    sum = sum.add(part.mul(part))
+  }
+
   sum
 }
 
 // Its value is whole * sqrt(radicand).
 type Root { whole: Integer, radicand: Integer }
 
+spec fn Root.is_root_of(self, number: Int) -> Bool {
+  @whole.value() > 0
+    and @radicand.value() > 0
+    and @whole.value() * @whole.value() * @radicand.value() == number
+}
+
 // Finding every square factor is as hard as factoring. One that's missed only makes the root
 // longer.
 const largest_trial_factor = 100
 
 fn square_root(number: Integer) -> Root {
+  proved require number.value() > 0
+  claim result.is_root_of(number.value())
+
   var whole = integers.one(), radicand = number
-  for factor in 2..=largest_trial_factor {
+  for factor in 2..largest_trial_factor + 1 {
+    invariant Root { whole, radicand }.is_root_of(number.value())
+
     square = Integer.from_int(factor * factor)
     if square.compare(radicand) > 0 { break }
     while radicand.div_rem_truncated(square) is some(division) and division.remainder.is_zero() {
+      invariant Root { whole, radicand }.is_root_of(number.value())
+
       radicand = division.quotient
       whole = whole.mul_int(factor)
     }
@@ -52,7 +121,11 @@ fn square_root(number: Integer) -> Root {
   Root { whole, radicand }
 }
 
-pub fn Speed.is_negative(self) -> Bool { @factor.numerator.negative }
+pub fn Speed.is_negative(self) -> Bool {
+  claim result == (@factor.numerator.value() < 0)
+
+  @factor.numerator.sign() < 0
+}
 
 pub fn Speed.abs(self) -> Speed {
   Speed { ..self, factor: if @is_negative() { @factor.neg() } else { @factor } }
@@ -62,8 +135,18 @@ pub fn Speed.is_whole(self) -> Bool {
   @radicand == integers.one() and @factor.denominator == integers.one()
 }
 
+pub spec fn Speed.spelling(self) -> [u8] {
+  factor = @factor.spelling()
+  if @radicand.value() == 1 { return factor }
+  prefix = if factor == "1" { "".bytes } else if factor == "-1" { "-".bytes } else { factor + "*" }
+  prefix + "sqrt(" + signed_decimal(@radicand.value()) + ")"
+}
+
 pub Speed is Shown {
   fn text(self) -> Text {
+    claim result == @spelling()
+
+    proof @radicand.equals_by_value(integers.one())
     if @radicand == integers.one() { return "{@factor}" }
     match "{@factor}" {
       "1" => "sqrt({@radicand})"
