@@ -19,11 +19,11 @@ pub spec fn closes_loops(rates: Trial, equations: [Equation]) -> Bool {
   every equation in equations { satisfies(rates, equation) }
 }
 
-spec fn is_still(rates: Trial, joints: [Joint]) -> Bool {
+pub spec fn is_still(rates: Trial, joints: [Joint]) -> Bool {
   every index in 0..joints.size { rates.at(index) == 0 }
 }
 
-spec fn holds_motors(rates: Trial, joints: [Joint]) -> Bool {
+pub spec fn holds_motors(rates: Trial, joints: [Joint]) -> Bool {
   every index, joint in joints { not joint.is_motor or rates.at(index) == 0 }
 }
 
@@ -33,13 +33,13 @@ spec fn satisfies_needed(rates: Trial, equations: [Equation], is_redundant: [Boo
 }
 
 // Whatever satisfies the equations before this one satisfies it too.
-spec fn follows_from_earlier(equations: [Equation], index: Int) -> Bool {
+pub spec fn follows_from_earlier(equations: [Equation], index: Int) -> Bool {
   0 <= index < equations.size and every rates: Trial {
     if closes_loops(rates, equations[..index]) { satisfies(rates, equations[index]) }
   }
 }
 
-spec fn is_real(motion: Motion, joints: [Joint], equations: [Equation]) -> Bool {
+pub spec fn is_real(motion: Motion, joints: [Joint], equations: [Equation]) -> Bool {
   motion.rates.size == joints.size
     and closes_loops(as_trial(motion.rates), equations)
     and entry(motion.rates, motion.lead) > 0
@@ -69,6 +69,11 @@ pub fn solve(joints: [Joint], equations: [Equation]) -> Freedoms {
   // Otherwise there's a held motion to show for it, and no held motion moves a motor.
   claim (result.is_controlled() or result.held.size > 0)
     and every motion in result.held { holds_motors(as_trial(motion.rates), joints) }
+
+  claim every motion in result.driven { motion.lead < joints.size and joints[motion.lead].is_motor }
+  claim every motion in result.held {
+    motion.lead < joints.size and not joints[motion.lead].is_motor
+  }
 
   // No motion is a combination of the others, since each is alone in moving its lead.
   claim are_independent(result.driven + result.held)

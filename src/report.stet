@@ -1,7 +1,7 @@
 // Analyzes each pose of a description, and puts the results into words.
-import ./freedoms { Freedoms, Motion }
+import ./analysis { Analysis, Speeds, Verdict }
 import ./loops { Loop }
-import ./mechanism { Description, Joint, Mechanism, Pose }
+import ./mechanism { Description, Joint, Mechanism }
 import ./speed { Speed }
 import ./velocity { Direction }
 
@@ -10,8 +10,8 @@ pub fn of(description: Description) -> Text {
   closed_loops = loops.find(mechanism)
   var text = overview(mechanism, closed_loops)
   for pose in description.poses {
-    found = freedoms.solve(mechanism.joints, velocity.equations(mechanism, closed_loops, pose))
-    text += "\n{pose_report(mechanism.joints, pose, found)}"
+    found = analysis.of(mechanism, closed_loops, pose)
+    text += "\n{pose_report(mechanism.joints, pose.name, found)}"
   }
 
   text
@@ -35,30 +35,13 @@ fn listed(items: [Text]) -> Text {
   if items.is_empty() { "none" } else { items.join(", ") }
 }
 
-// A motion as it's printed. It has the speed of each joint that moves, when the lead's is 1.
-type Speeds { lead: Joint, by_joint: Map<Text, Speed> }
-
-fn speeds_in(motion: Motion, joints: [Joint], pose: Pose) -> Speeds {
-  lead_rate = motion.rates[motion.lead]
-  lead_axis = pose.placements[motion.lead].axis
-  var by_joint = Map<Text, Speed>()
-  for index, rate in motion.rates {
-    if rate.is_zero() { continue }
-    axis = pose.placements[index].axis
-    by_joint[joints[index].name] = speed.relative(rate, axis, lead_rate, lead_axis)
-  }
-
-  Speeds { lead: joints[motion.lead], by_joint }
-}
-
-fn pose_report(joints: [Joint], pose: Pose, found: Freedoms) -> Text {
-  motions = found.motions().map(motion => speeds_in(motion, joints, pose))
+fn pose_report(joints: [Joint], name: Str, found: Analysis) -> Text {
   sections = [
-    verdict(pose, found),
-    independent_motions(motions),
-    joint_speeds(joints, motions),
-    held_motions(motions),
-    redundant_constraints(found.is_redundant),
+    verdict(name, found.verdict),
+    independent_motions(joints, found.motions),
+    joint_speeds(joints, found.motions),
+    held_motions(joints, found.motions),
+    redundant_constraints(found.redundant),
   ]
 
   sections.join("\n")
@@ -66,26 +49,25 @@ fn pose_report(joints: [Joint], pose: Pose, found: Freedoms) -> Text {
 
 const caveat = "These results apply to this pose alone, with no promise about travel beyond it."
 
-fn verdict(pose: Pose, found: Freedoms) -> Text {
-  (word, reason) = if not found.is_controlled() {
-    ("NOT CONTROLLED", "Holding the motors doesn't stop every joint.")
-  } else if found.driven.is_empty() {
-    ("controlled, but locked", "No joint can move, whatever the motors do.")
-  } else {
-    ("controlled", "Holding the motors stops every joint.")
+fn verdict(name: Str, found: Verdict) -> Text {
+  (word, reason) = match found {
+    :not_controlled => ("NOT CONTROLLED", "Holding the motors doesn't stop every joint.")
+    :locked => ("controlled, but locked", "No joint can move, whatever the motors do.")
+    :controlled => ("controlled", "Holding the motors stops every joint.")
   }
 
-  "Pose {pose.name}: {word}\n  {reason}\n  {caveat}\n"
+  "Pose {name}: {word}\n  {reason}\n  {caveat}\n"
 }
 
-fn independent_motions(motions: [Speeds]) -> Text {
+fn independent_motions(joints: [Joint], motions: [Speeds]) -> Text {
   var text = "  Independent motions: {motions.size}\n"
   for index, motion in motions {
-    leader = if motion.lead.is_motor { "motor" } else { "the unpowered joint" }
-    text += "    Motion {index + 1}, led by {leader} {motion.lead.name}\n"
-    for name, value in motion.by_joint {
+    lead = joints[motion.lead]
+    leader = if lead.is_motor { "motor" } else { "the unpowered joint" }
+    text += "    Motion {index + 1}, led by {leader} {lead.name}\n"
+    for joint, value in motion.by_joint {
       rounded = if value.is_whole() { "" } else { "  (about {value.rounded()})" }
-      text += "      {name} = {value}{rounded}\n"
+      text += "      {joints[joint].name} = {value}{rounded}\n"
     }
   }
 
@@ -93,23 +75,25 @@ fn independent_motions(motions: [Speeds]) -> Text {
 }
 
 fn joint_speeds(joints: [Joint], motions: [Speeds]) -> Text {
-  lines = joints.map(joint => "    {joint_speed(joint, motions)}\n")
+  lines = List.filled_by(joints.size, index => "    {joint_speed(joints, index, motions)}\n")
   "  Speeds relative to the motors:\n{lines.join("")}"
 }
 
 // Every motion is a sum of the independent ones, each scaled by the speed of the joint that leads
 // it.
-fn joint_speed(joint: Joint, motions: [Speeds]) -> Text {
+fn joint_speed(joints: [Joint], index: Size, motions: [Speeds]) -> Text {
+  joint = joints[index]
   var formula = "", is_loose = false
   for motion in motions {
-    value = motion.by_joint.get(joint.name) else continue
-    if motion.lead.name == joint.name {
+    value = motion.by_joint.get(index) else continue
+    if motion.lead == index {
       role = if joint.is_motor { "a motor" } else { "not set by the motors" }
       return "{joint.name} is {role}"
     }
 
-    formula += term(value, motion.lead.name, is_first: formula.is_empty())
-    if not motion.lead.is_motor { is_loose = true }
+    lead = joints[motion.lead]
+    formula += term(value, lead.name, is_first: formula.is_empty())
+    if not lead.is_motor { is_loose = true }
   }
 
   remark = speed_remark(joint.is_motor, not formula.is_empty(), is_loose)
@@ -130,21 +114,21 @@ table speed_remark(is_motor: Bool, can_move: Bool, is_loose: Bool) -> Str {
   false | _     | false => ""
 }
 
-fn held_motions(motions: [Speeds]) -> Text {
+fn held_motions(joints: [Joint], motions: [Speeds]) -> Text {
   var lines = List<Text>()
   for index, motion in motions {
-    if motion.lead.is_motor { continue }
-    lines.push("    Motion {index + 1}, which moves {listed(motion.by_joint.keys())}\n")
+    if joints[motion.lead].is_motor { continue }
+    moving = motion.by_joint.map((joint, _) => joints[joint].name)
+    lines.push("    Motion {index + 1}, which moves {listed(moving)}\n")
   }
 
   "  Motions left when the motors are held: {lines.size}\n{lines.join("")}"
 }
 
 // These account for the whole gap between the count of joints and the number of motions.
-fn redundant_constraints(is_redundant: [Bool]) -> Text {
-  var text = "  Redundant constraints: {is_redundant.count(flag => flag)}\n"
-  for index, flags in is_redundant.chunks(Direction.all.size).list() {
-    directions = Direction.all.filter(direction => flags[Int(direction)])
+fn redundant_constraints(by_loop: [List<Direction>]) -> Text {
+  var text = "  Redundant constraints: {by_loop.sum(directions => directions.size)}\n"
+  for index, directions in by_loop {
     if directions.is_empty() { continue }
     text += "    Loop {index + 1}: {listed(directions.map(direction => "{direction.label}"))}\n"
   }

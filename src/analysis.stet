@@ -1,0 +1,195 @@
+// Works out all that's reported of one pose. The claims here are about the mechanism itself, by
+// kinematics.stet's meaning of a possible motion, and not about the equations that stand for it.
+part proofs/analysis
+
+import ./elimination { Equation, Trial, as_trial, satisfies }
+import ./freedoms { Freedoms, Motion, closes_loops, holds_motors, is_still }
+import ./kinematics { is_possible }
+import ./loops { Loop }
+import ./mechanism { Mechanism, Pose }
+import ./speed { Speed, square_of_length }
+import ./velocity { Direction }
+
+pub type Verdict = controlled | locked | not_controlled
+
+// A motion as it's printed. It has the speed of each joint that moves, when the lead's is 1.
+pub data Speeds { lead: Size, by_joint: Map<Size, Speed> }
+
+pub data Analysis {
+  verdict: Verdict,
+  motions: List<Speeds>,
+  redundant: List<List<Direction>>,  // for each loop, the equations that follow from earlier ones
+}
+
+spec fn can_move(mechanism: Mechanism, pose: Pose) -> Bool {
+  any rates: Trial {
+    is_possible(rates, mechanism, pose) and not is_still(rates, mechanism.joints)
+  }
+}
+
+spec fn can_move_when_held(mechanism: Mechanism, pose: Pose) -> Bool {
+  any rates: Trial {
+    is_possible(rates, mechanism, pose)
+      and holds_motors(rates, mechanism.joints)
+      and not is_still(rates, mechanism.joints)
+  }
+}
+
+spec fn axis_square(pose: Pose, joint: Int) -> Int {
+  placement = pose.placements.get(joint) else return 0
+  square_of_length(placement.axis)
+}
+
+// These are the speeds that the rates give, for just the joints that move.
+spec fn Speeds.are_those_of(self, rates: Trial, pose: Pose) -> Bool {
+  rates.at(@lead) > 0
+    and (every joint: Size { @by_joint.has(joint) == (rates.at(joint) != 0) })
+    and every joint, speed in @by_joint {
+      speed.is_ratio(
+        rates.at(joint),
+        axis_square(pose, joint),
+        rates.at(@lead),
+        axis_square(pose, @lead),
+      )
+    }
+}
+
+spec fn Speeds.are_possible(self, mechanism: Mechanism, pose: Pose) -> Bool {
+  any rates: Trial {
+    is_possible(rates, mechanism, pose) and @are_those_of(rates, pose)
+  }
+}
+
+spec fn Speeds.leave_motors_still(self, mechanism: Mechanism) -> Bool {
+  every index, joint in mechanism.joints { not joint.is_motor or not @by_joint.has(index) }
+}
+
+spec fn Speeds.are_driven(self, mechanism: Mechanism) -> Bool {
+  mechanism.joints.get(@lead) is some(joint) and joint.is_motor
+}
+
+// The joints' motions cancel as this equation asks. Equations are counted six to a loop.
+spec fn meets(
+  rates: Trial,
+  number: Int,
+  closed_loops: [Loop],
+  mechanism: Mechanism,
+  pose: Pose,
+) -> Bool {
+  opaque
+
+  0 <= number < 6 * closed_loops.size
+    and velocity.gains(rates, mechanism, pose, Direction.all[number % 6])
+        .along(closed_loops[number / 6])
+      == 0
+}
+
+spec fn is_enforced_already(
+  number: Int,
+  closed_loops: [Loop],
+  mechanism: Mechanism,
+  pose: Pose,
+) -> Bool {
+  opaque
+
+  every rates: Trial {
+    if every earlier in 0..number { meets(rates, earlier, closed_loops, mechanism, pose) } {
+      meets(rates, number, closed_loops, mechanism, pose)
+    }
+  }
+}
+
+pub fn of(mechanism: Mechanism, closed_loops: [Loop], pose: Pose) -> Analysis {
+  proved require loops.are_loops_of(closed_loops, mechanism)
+
+  // A pose is controlled, or locked, exactly when holding the motors stops every joint.
+  claim (result.verdict == :not_controlled) == can_move_when_held(mechanism, pose)
+  claim (result.verdict == :locked) == not can_move(mechanism, pose)
+
+  // The links can make each motion at exactly these speeds, and pull no joint apart.
+  claim every motion in result.motions { motion.are_possible(mechanism, pose) }
+
+  // A pose that isn't controlled has a motion that no motor leads, and no motor moves in those.
+  claim (result.verdict == :not_controlled)
+    == any motion in result.motions { not motion.are_driven(mechanism) }
+  claim every motion in result.motions {
+    motion.are_driven(mechanism) or motion.leave_motors_still(mechanism)
+  }
+
+  // No freedom is counted twice, since each motion is alone in moving its lead.
+  claim every i, one in result.motions {
+    every j, other in result.motions { one.by_joint.has(other.lead) == (i == j) }
+  }
+
+  // None is missed, since nothing can move once the leads are stopped.
+  claim every rates: Trial {
+    if is_possible(rates, mechanism, pose)
+        and every motion in result.motions { rates.at(motion.lead) == 0 } {
+      is_still(rates, mechanism.joints)
+    }
+  }
+
+  // A loop's equation is named exactly when those before it already enforce it.
+  claim result.redundant.size == closed_loops.size
+  claim every index, named in result.redundant {
+    every direction: Direction {
+      named.has(direction)
+        == is_enforced_already(6 * index + Int(direction), closed_loops, mechanism, pose)
+    }
+  }
+
+  equations = velocity.equations(mechanism, closed_loops, pose)
+  found = freedoms.solve(mechanism.joints, equations)
+  proof {
+    verdict_is_right(found, equations, mechanism, pose)
+    prove every number in 0..equations.size {
+      found.is_redundant[number] == is_enforced_already(number, closed_loops, mechanism, pose)
+    } by {
+      redundant_means_enforced(number, equations, closed_loops, mechanism, pose)
+    }
+  }
+
+  Analysis {
+    verdict: verdict(found),
+    motions: found.motions().map(motion => speeds_in(motion, pose)),
+    redundant: List.filled_by(closed_loops.size, index => {
+      Direction.all.filter(direction => found.is_redundant[6 * index + Int(direction)])
+    }),
+  }
+}
+
+fn verdict(found: Freedoms) -> Verdict {
+  if not found.is_controlled() { return :not_controlled }
+  if found.driven.is_empty() { :locked } else { :controlled }
+}
+
+fn speeds_in(motion: Motion, pose: Pose) -> Speeds {
+  claim result.lead == motion.lead
+  claim if as_trial(motion.rates).at(motion.lead) > 0 {
+    result.are_those_of(as_trial(motion.rates), pose)
+  }
+
+  lead_rate = motion.rates[motion.lead]
+  lead_axis = pose.placements[motion.lead].axis
+  spec rates = as_trial(motion.rates)
+  var by_joint = Map<Size, Speed>()
+  for index, rate in motion.rates {
+    invariant every joint: Size {
+      by_joint.has(joint) == (joint < index and rates.at(joint) != 0)
+    }
+
+    invariant every joint, found in by_joint {
+      found.is_ratio(
+        rates.at(joint),
+        axis_square(pose, joint),
+        rates.at(motion.lead),
+        axis_square(pose, motion.lead),
+      )
+    }
+
+    if rate.is_zero() { continue }
+    by_joint[index] = speed.relative(rate, pose.placements[index].axis, lead_rate, lead_axis)
+  }
+
+  Speeds { lead: motion.lead, by_joint }
+}
