@@ -1,19 +1,23 @@
 // Analyzes each pose of a description, and puts the results into words.
 import ./analysis { Analysis, Speeds, Verdict }
 import ./loops { Loop }
-import ./mechanism { Description, Joint, Mechanism }
+import ./mechanism { Description, Joint, Mechanism, Pose }
 import ./speed { Speed }
 import ./velocity { Direction }
 
 pub fn of(description: Description) -> Text {
+  // Each pose has its own section, in order, and no other pose has any part in it.
+  claim if loops.find(description.mechanism) returns found_loops {
+    result
+      == overview(description.mechanism, found_loops) + description.poses.flat_map(
+        pose => pose_section(description.mechanism, found_loops, pose).bytes
+      )
+  }
+
   mechanism = description.mechanism
   closed_loops = loops.find(mechanism)
   var text = overview(mechanism, closed_loops)
-  for pose in description.poses {
-    found = analysis.of(mechanism, closed_loops, pose)
-    text += "\n{pose_report(mechanism.joints, pose.name, found)}"
-  }
-
+  for pose in description.poses { text += pose_section(mechanism, closed_loops, pose) }
   text
 }
 
@@ -35,21 +39,36 @@ fn listed(items: [Text]) -> Text {
   if items.is_empty() { "none" } else { items.join(", ") }
 }
 
-fn pose_report(joints: [Joint], name: Str, found: Analysis) -> Text {
-  sections = [
-    verdict(name, found.verdict),
-    independent_motions(joints, found.motions),
-    joint_speeds(joints, found.motions),
-    held_motions(joints, found.motions),
-    redundant_constraints(found.redundant),
-  ]
+fn pose_section(mechanism: Mechanism, closed_loops: [Loop], pose: Pose) -> Text {
+  proved require loops.are_loops_of(closed_loops, mechanism)
 
-  sections.join("\n")
+  // It opens with the verdict and the motions that the analysis gave.
+  claim if analysis.of(mechanism, closed_loops, pose) returns given {
+    result.starts_with(
+      "\n{verdict(pose.name, given.verdict)}\n{independent_motions(mechanism.joints, given.motions)}\n"
+    )
+  }
+
+  joints = mechanism.joints
+  found = analysis.of(mechanism, closed_loops, pose)
+  "\n{verdict(pose.name, found.verdict)}"
+    + "\n{independent_motions(joints, found.motions)}"
+    + "\n{joint_speeds(joints, found.motions)}"
+    + "\n{held_motions(joints, found.motions)}"
+    + "\n{redundant_constraints(found.redundant)}"
 }
 
 const caveat = "These results apply to this pose alone, with no promise about travel beyond it."
 
 fn verdict(name: Str, found: Verdict) -> Text {
+  claim result.starts_with(match found {
+    :not_controlled => "Pose {name}: NOT CONTROLLED\n"
+    :locked => "Pose {name}: controlled, but locked\n"
+    :controlled => "Pose {name}: controlled\n"
+  })
+
+  claim result.ends_with("this pose alone, with no promise about travel beyond it.\n")
+
   (word, reason) = match found {
     :not_controlled => ("NOT CONTROLLED", "Holding the motors doesn't stop every joint.")
     :locked => ("controlled, but locked", "No joint can move, whatever the motors do.")
@@ -60,18 +79,39 @@ fn verdict(name: Str, found: Verdict) -> Text {
 }
 
 fn independent_motions(joints: [Joint], motions: [Speeds]) -> Text {
-  var text = "  Independent motions: {motions.size}\n"
-  for index, motion in motions {
-    lead = joints[motion.lead]
-    leader = if lead.is_motor { "motor" } else { "the unpowered joint" }
-    text += "    Motion {index + 1}, led by {leader} {lead.name}\n"
-    for joint, value in motion.by_joint {
-      rounded = if value.is_whole() { "" } else { "  (about {value.rounded()})" }
-      text += "      {joints[joint].name} = {value}{rounded}\n"
-    }
-  }
+  // Each motion is printed once, under its own number.
+  claim result
+    == "  Independent motions: {motions.size}\n".bytes + range_list(0, motions.size)
+      .flat_map(index => motion_lines(joints, index + 1, motions[index]).bytes)
 
+  var text = "  Independent motions: {motions.size}\n"
+  for index, motion in motions { text += motion_lines(joints, index + 1, motion) }
   text
+}
+
+fn motion_lines(joints: [Joint], number: Int, motion: Speeds) -> Text {
+  // There's a line for each joint that moves, with its own name and its own speed.
+  claim result
+    == motion_heading(number, joints[motion.lead]).bytes + motion.by_joint.entry_list()
+      .flat_map(entry => speed_line(joints[entry.key].name, entry.value).bytes)
+
+  var text = motion_heading(number, joints[motion.lead])
+  for joint, value in motion.by_joint { text += speed_line(joints[joint].name, value) }
+  text
+}
+
+fn motion_heading(number: Int, lead: Joint) -> Text {
+  leader = if lead.is_motor { "motor" } else { "the unpowered joint" }
+  "    Motion {number}, led by {leader} {lead.name}\n"
+}
+
+fn speed_line(name: Str, value: Speed) -> Text {
+  // The speed is written exactly. A rounded figure only ever comes after it.
+  spec exact = "      {name} = ".bytes + value.spelling()
+  claim result == exact + "\n" or result.starts_with(exact + "  (about ")
+
+  rounded = if value.is_whole() { "" } else { "  (about {value.rounded()})" }
+  "      {name} = {value}{rounded}\n"
 }
 
 fn joint_speeds(joints: [Joint], motions: [Speeds]) -> Text {
