@@ -27,7 +27,28 @@ fn report_error(exit_code: u8, message: Str) -> u8 {
   io.report(exit_code, "freedoms: {system.unquoted_line(message)}")
 }
 
+fn print_report(text: Str) {
+  claim if succeeds { io.printed() == text.bytes }
+
+  io.with_stdout(add => add(text))
+}
+
 fn main() -> u8 {
+  // What's printed is the report on all the input that was read, so a refused one gets none.
+  claim before print_report(text) {
+    any io.Reader.read_all returned bytes {
+      any reader.read(given) returned accepted {
+        given == bytes
+          and any report.of(analyzed) returned written { analyzed == accepted and written == text }
+      }
+    }
+  }
+
+  claim never uses Stdout except [print_report, cli.read, cli.report]
+
+  // Apart from --help, it only exits with 0 once the whole report has been written.
+  claim if result == 0 { print_report returned _ or cli.report called }
+
   options = cli.read<Options>("freedoms") catch e { return cli.report(e) }
   input = io.reader_or_stdin(options.file?.path()).read_all() catch e {
     return report_error(2, "{e}")
@@ -38,7 +59,7 @@ fn main() -> u8 {
     return report_error(1, "{place}{mistake.message}")
   }
 
-  io.with_stdout(add => add(report.of(description))) catch e {
+  print_report(report.of(description)) catch e {
     return report_error(3, "the output is incomplete: {e}")
   }
 

@@ -22,6 +22,13 @@ fn Line.check_characters(self) {
 const keywords: List<Text> = ["links", "hinge", "slider", "motors", "pose"]
 
 pub fn read(bytes: [u8]) -> Description {
+  // Nothing is left out of a pose.
+  claim if succeeds {
+    result.mechanism.joints.size > 0
+      and result.poses.size > 0
+      and every pose in result.poses { pose.placements.size == result.mechanism.joints.size }
+  }
+
   lines = split_lines(bytes)
   starts = pose_starts(lines)
   mechanism = read_mechanism(lines[..starts.first() else lines.size])
