@@ -44,3 +44,11 @@ test "each loop is closed, and there's one for each joint beyond a tree" (
     for index, (_, reached) in crossings { expect reached == crossings[(index + 1) % steps.size].0 }
   }
 }
+
+// A long loop would make the equations dense, and would name joints that have no part in it.
+test "a loop takes the shortest way around, whichever side was declared first" {
+  long_side: List<(Size, Size)> = [(0, 2), (2, 3), (3, 4), (4, 1)]
+  short_side: List<(Size, Size)> = [(0, 5), (5, 1)]
+  sides = each(long_side + short_side, short_side + long_side)
+  expect find(linkage(6, sides + [(0, 1)])).map(steps => steps.size) == [6, 3]
+}

@@ -169,3 +169,48 @@ test "a mechanism is accepted exactly when joints connect all its links" (
   expect refusal(text + pose)
     == if loose is some(link) { "1: no joints connect L{link} to L0" } else { "accepted" }
 }
+
+// Lists of names and a pose's name can have any number of words. No other line can.
+test "a joint or a placement with a word added, left out or misspelled is refused" {
+  valid = slips.map(((right, _)) => right)
+  for index, line in valid {
+    words = line.words().map(word => copy word)
+    if words[0] is "links" | "motors" | "pose" { continue }
+    var versions: List<List<Text>> = [words + ["0"], words + ["a"]]
+    for at in 0..words.size {
+      versions.push(words[..at] + words[at + 1..])
+      versions.push(words[..at] + ["{words[at]}*"] + words[at + 1..])
+    }
+
+    for version in versions {
+      var lines = copy valid
+      lines[index] = version.join(" ")
+      expect refusal(lines.join("\n")).starts_with("{index + 1}: ")
+    }
+  }
+}
+
+fn is_name(name: Str) -> Bool {
+  as_link = refusal("links {name} b\nslider S {name} b\npose p\nS axis 1 0 0")
+  as_joint = refusal("links a b\nslider {name} a b\npose p\n{name} axis 1 0 0")
+  expect as_link.starts_with("1: {name} is") == as_joint.starts_with("2: {name} is")
+  expect (as_link == "accepted") == (as_joint == "accepted")
+  as_link == "accepted"
+}
+
+test "a name is a letter and then letters, digits, _ or -, and isn't a keyword" {
+  expect is_name(each("x", "left_arm-2", "épaule", "рычаг", "Pose", "at", "axis"))
+  expect not is_name(each("links", "hinge", "slider", "motors", "pose", "2x", "_x", "-x"))
+  for code in u8('!')..=u8('~') {
+    if code == '#' { continue }
+    is_allowed = code.is_letter() or code.is_digit() or code is '_' | '-'
+    expect is_name("x{Char(code)}") == is_allowed
+  }
+}
+
+test "a comment begins at the first #, and may hold any bytes" {
+  comment = each(concat(["# one # two"]), concat(["#\u{1b}", [0xff]]))
+  lines = slips.map(((right, _)) => right)
+  commented = read(concat([comment, "\n", lines.map(line => concat([line, comment])).join("\n")]))
+  expect commented == read(lines.join("\n"))
+}
