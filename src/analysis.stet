@@ -140,13 +140,10 @@ pub fn of(mechanism: Mechanism, closed_loops: [Loop], pose: Pose) -> Analysis {
 
   equations = velocity.equations(mechanism, closed_loops, pose)
   found = freedoms.solve(mechanism.joints, equations)
-  proof {
-    verdict_is_right(found, equations, mechanism, pose)
-    prove every number in 0..equations.size {
-      found.is_redundant[number] == is_enforced_already(number, closed_loops, mechanism, pose)
-    } by {
-      redundant_means_enforced(number, equations, closed_loops, mechanism, pose)
-    }
+  prove every number in 0..equations.size {
+    found.is_redundant[number] == is_enforced_already(number, closed_loops, mechanism, pose)
+  } by {
+    redundant_means_enforced(number, equations, closed_loops, mechanism, pose)
   }
 
   Analysis {

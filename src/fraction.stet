@@ -13,17 +13,6 @@ pub spec fn Fraction.is_ratio(self, above: Int, below: Int) -> Bool {
   below != 0 and @numerator.value() * below == above * @denominator.value()
 }
 
-pub proof fn Fraction.ratios_agree(
-  self,
-  above: Int,
-  below: Int,
-  other_above: Int,
-  other_below: Int,
-) {
-  require @is_ratio(above, below) and @is_ratio(other_above, other_below)
-  claim above * other_below == other_above * below
-}
-
 pub fn Fraction.new(numerator: Integer, denominator: Integer) -> Fraction {
   require not denominator.is_zero()
   claim result.is_ratio(numerator.value(), denominator.value())

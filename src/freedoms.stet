@@ -39,7 +39,7 @@ pub spec fn follows_from_earlier(equations: [Equation], index: Int) -> Bool {
   }
 }
 
-pub spec fn is_real(motion: Motion, joints: [Joint], equations: [Equation]) -> Bool {
+spec fn is_real(motion: Motion, joints: [Joint], equations: [Equation]) -> Bool {
   motion.rates.size == joints.size
     and closes_loops(as_trial(motion.rates), equations)
     and entry(motion.rates, motion.lead) > 0
@@ -106,6 +106,8 @@ pub fn solve(joints: [Joint], equations: [Equation]) -> Freedoms {
     }
 
     invariant is_redundant.size == index
+
+    // The system is the equations so far, so one that it turns down follows from those.
     invariant every earlier, flag in is_redundant {
       flag == follows_from_earlier(equations, earlier)
     }

@@ -117,6 +117,7 @@ fn shortest_path(exits: [List<Exit>], joints: [Joint], index: Size) -> List<Step
   var toward_goal = Map<Size, Exit>(), waiting = Deque<Size>()
   waiting.push_back(goal)
   while not toward_goal.has(start) {
+    // Each link that's been reached has a real step to another, so a path can only end at the goal.
     invariant leads_to(goal, toward_goal, joints, index)
     invariant every link in waiting.items() { is_reached(link, goal, toward_goal) }
     invariant every other in 0..exits.size {
@@ -131,7 +132,6 @@ fn shortest_path(exits: [List<Exit>], joints: [Joint], index: Size) -> List<Step
 
     for done, exit in exits[link] {
       invariant leads_to(goal, toward_goal, joints, index) and is_reached(link, goal, toward_goal)
-      invariant every other in waiting.items() { is_reached(other, goal, toward_goal) }
       invariant every i in 0..done { is_reached(exits[link][i].link, goal, toward_goal) }
       invariant every other in 0..exits.size {
         other == link or waiting.items().has(other) or is_explored(other, exits, goal, toward_goal)
@@ -147,7 +147,6 @@ fn shortest_path(exits: [List<Exit>], joints: [Joint], index: Size) -> List<Step
   var path = List<Step>(), here = start
   while toward_goal.get(here) is some(exit) {
     invariant is_reached(here, goal, toward_goal) and is_walk(path, joints, start, here)
-    invariant every step in path { step.joint < index }
 
     path.push(exit.step)
     here = exit.link

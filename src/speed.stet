@@ -73,12 +73,7 @@ fn squared_length(axis: [Integer]) -> Integer {
   claim result.value() == square_of_length(axis)
 
   var sum = integers.zero()
-  for index, part in axis {
-    invariant sum.value() == square_of_length(axis[..index])
-
-    sum = sum.add(part.mul(part))
-  }
-
+  for part in axis { sum = sum.add(part.mul(part)) }
   sum
 }
 
@@ -106,8 +101,6 @@ fn square_root(number: Integer) -> Root {
     square = Integer.from_int(factor * factor)
     if square.compare(radicand) > 0 { break }
     while radicand.div_rem_truncated(square) is some(division) and division.remainder.is_zero() {
-      invariant Root { whole, radicand }.is_root_of(number.value())
-
       radicand = division.quotient
       whole = whole.mul_int(factor)
     }

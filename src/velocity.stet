@@ -102,8 +102,6 @@ fn moment(pose: Pose, joint: Size, i: Size, j: Size) -> Fraction {
   proof {
     scale = kinematics.scale(pose)
     (along_i, along_j) = (coordinate(pose, joint, i), coordinate(pose, joint, j))
-    product_is_ratio(first, position[i], axis[j].value(), along_i, scale)
-    product_is_ratio(second, position[j], axis[i].value(), along_j, scale)
     difference_is_ratio(
       difference,
       first,
@@ -234,11 +232,7 @@ pub fn equations(mechanism: Mechanism, closed_loops: [Loop], pose: Pose) -> List
   }
 
   var written = List<Equation>()
-  for index, steps in closed_loops {
-    invariant are_equations_of(written, closed_loops[..index], mechanism, pose)
-
-    written.append(loop_equations(mechanism, pose, steps))
-  }
+  for steps in closed_loops { written.append(loop_equations(mechanism, pose, steps)) }
 
   prove every rates: Trial {
     closes_loops(rates, written) == kinematics.is_possible(rates, mechanism, pose)

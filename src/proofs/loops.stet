@@ -140,6 +140,8 @@ proof fn loop_covers_joint(loops: [Loop], joints: [Joint], count: Size, path: [S
   } by {
     if gains.fit_first(joints, count) and gains.along(closed) == 0 {
       gains.add_up_first(joints, count, path, joints[count].from, joints[count].to)
+
+      // The loop cancels, so the levels already differ by the new joint's gain.
       gains.fit_one_more(joints, count)
     }
   }
@@ -208,9 +210,6 @@ proof fn search_stays_in_group(
 
   if count > 0 {
     joint = joints[count - 1]
-    prove has_exit(exits, joint.from, joint.to) and has_exit(exits, joint.to, joint.from)
-    prove is_explored(joint.from, exits, goal, toward_goal)
-      and is_explored(joint.to, exits, goal, toward_goal)
     search_stays_in_group(exits, joints, count - 1, goal, toward_goal, link)
     search_stays_in_group(exits, joints, count - 1, goal, toward_goal, joint.from)
     search_stays_in_group(exits, joints, count - 1, goal, toward_goal, joint.to)

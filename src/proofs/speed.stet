@@ -25,14 +25,7 @@ proof fn roots_give_ratio(
   bottom = speed.factor.denominator.value() * rate
   radicand = speed.radicand.value()
   prove whole > 0 and radicand > 0 and whole * whole * radicand == a * b
-  prove top * b == bottom * whole
-  same_signs(top, b, bottom, whole)
   same_squares(top, bottom, whole, radicand, a, b, square, lead_square)
-}
-
-proof fn same_signs(top: Int, b: Int, bottom: Int, whole: Int) {
-  require b > 0, whole > 0, top * b == bottom * whole
-  claim (top > 0) == (bottom > 0) and (top < 0) == (bottom < 0)
 }
 
 proof fn same_squares(
@@ -49,7 +42,5 @@ proof fn same_squares(
   require a * lead_square == square * b
   claim top * top * radicand * lead_square == bottom * bottom * square
 
-  prove (top * b) * (top * b) * radicand == bottom * bottom * (whole * whole * radicand)
   prove top * top * radicand * b == bottom * bottom * a
-  prove top * top * radicand * lead_square * b == bottom * bottom * square * b
 }

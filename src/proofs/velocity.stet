@@ -120,17 +120,6 @@ proof fn multiples_say_the_same(
   claim is_equation_of(equation, steps, direction, mechanism, pose)
 
   left = multiplier.above * units(pose, direction)
-  prove every index, step in steps {
-    left * entry(coefficients, index)
-      == multiplier.below * step_part(step, direction, mechanism, pose)
-  } by {
-    parts[index].ratios_agree(
-      entry(coefficients, index) * multiplier.above,
-      multiplier.below,
-      step_part(step, direction, mechanism, pose),
-      units(pose, direction),
-    )
-  }
 
   prove every rates: Trial {
     satisfies(rates, equation) == (gains(rates, mechanism, pose, direction).along(steps) == 0)
@@ -139,18 +128,6 @@ proof fn multiples_say_the_same(
       coefficients, left, multiplier.below, steps, direction, mechanism, pose, rates, steps.size,
     )
   }
-}
-
-proof fn product_is_ratio(
-  product: Fraction,
-  number: Fraction,
-  factor: Int,
-  above: Int,
-  below: Int,
-) {
-  require number.is_ratio(above, below)
-  require product.is_ratio(number.numerator.value() * factor, number.denominator.value())
-  claim product.is_ratio(above * factor, below)
 }
 
 proof fn difference_is_ratio(
@@ -169,7 +146,6 @@ proof fn difference_is_ratio(
 
   claim difference.is_ratio(first_above - second_above, below)
 
-  prove (a * d - c * b) * below == (first_above - second_above) * (b * d)
   prove difference.numerator.value() * below * (b * d)
     == (first_above - second_above) * difference.denominator.value() * (b * d)
 }
@@ -177,12 +153,6 @@ proof fn difference_is_ratio(
 spec fn differ_by(first: Velocity, second: Velocity, rate: Int, unit: Velocity) -> Bool {
   second.spin == first.spin.plus(unit.spin.times(rate))
     and second.drift == first.drift.plus(unit.drift.times(rate))
-}
-
-proof fn differ_by_direction(first: Velocity, second: Velocity, rate: Int, unit: Velocity) {
-  claim differ_by(first, second, rate, unit) == every direction in Direction.all {
-    part_of(second, direction) - part_of(first, direction) == rate * part_of(unit, direction)
-  }
 }
 
 // Links that share a hinge's point have drifts that differ by the moment of its axis.
@@ -220,11 +190,7 @@ proof fn joint_by_direction(
     if second.spin == first.spin.plus(axis.times(rate)) {
       hinge_keeps_point(first, second, rate, point, axis)
     }
-
-    cases kind
   }
-
-  differ_by_direction(first, second, rate, unit)
 }
 
 spec fn levels_in(movement: Movement, direction: Direction) -> [Int] {
@@ -342,11 +308,6 @@ proof fn levels_differ_by_gain(
   spec by_link = movement_at(rates, mechanism, pose).by_link
   claim part_of(by_link[joint.to], direction) - part_of(by_link[joint.from], direction)
     == rates.at(index) * part_of(unit_velocity(joint.kind, pose, index), direction)
-
-  prove part_of(by_link[joint.to], direction)
-    == level_of(joint.to, direction, rates, mechanism, pose)
-  prove part_of(by_link[joint.from], direction)
-    == level_of(joint.from, direction, rates, mechanism, pose)
 }
 
 proof fn canceling_rates_move(
@@ -401,7 +362,6 @@ proof fn equations_cancel(
   if cancels_around(closed_loops, rates, mechanism, pose) {
     prove every index, equation in equations { satisfies(rates, equation) } by {
       direction = Direction.all[index % 6]
-      prove 6 * (index / 6) + Int(direction) == index
       prove is_equation_of(equation, closed_loops[index / 6], direction, mechanism, pose)
     }
   }
