@@ -34,7 +34,8 @@
   declarations or that pose end. Its message gives the line of the link or of the pose's heading.
 - Motions are led by motors where they can be, and otherwise by the joints that were declared first.
   If motors have to keep in step, the later ones are given in terms of the earlier.
-- Loops are numbered in the order that their last joints were declared. That order decides which
-  equations are named as redundant, but not how many.
+- Loops are numbered in the order that their last joints were declared, and each takes the shortest
+  way around by the joints before that one. That decides which equations are named as redundant, but
+  not how many.
 - The figure after "about" is the only thing that's rounded, to four significant digits.
 - A square root may keep a square factor, if that's the square of a prime above 100.

@@ -72,19 +72,43 @@ number of joints. Tangled loops make the exact numbers long: 1,000 skew hinges t
 random, in 165 loops, took 25 s.
 
 ## What's proved
-For any loop equations, the solver is proved to get these right (`solve` in src/freedoms.stet):
-- Every motion that it finds satisfies every equation exactly.
-- If it finds a pose controlled, holding the motors stops every joint. If it doesn't, it has a motion
-  in which a joint moves and no motor does.
-- Its motions are independent, and no solution is left once their leading joints are stopped.
-- The equations that it calls redundant could all be dropped without allowing any new motion.
+src/kinematics.stet defines a possible motion, with no mention of loops: every link has a rigid
+velocity, and every joint holds its two links together. These are proved against that definition,
+for any mechanism and pose (`of` in src/analysis.stet):
+- The links can make each reported motion, at exactly its speeds, square roots and signs included.
+- A pose is called controlled exactly when holding the motors stops every joint, and locked exactly
+  when no joint can move. One that isn't controlled comes with a motion in which no motor moves.
+- Each motion is alone in moving its leading joint, and no joint can move once all those are stopped.
+  So no freedom is counted twice or missed.
+- A loop's equation is found redundant exactly when it follows from those before it.
 
-The proofs cover the runs that finish. That a common factor leaves no remainder is checked at each
-division, and the program would stop if it did.
+Those rest on proofs that each loop is closed, that the loops' equations allow just the possible
+motions, and that the arithmetic on fractions and the elimination are exact. On either side of them:
+- A number that's accepted has exactly the value that was written, and an accepted pose has as many
+  placements as there are joints.
+- Each pose's part of the report depends on the mechanism and that pose alone. It opens with that
+  pose's verdict, and says that it promises nothing beyond the pose. Then each of its motions
+  follows, with a line for every joint that moves, which has that joint's name and exact speed.
+- Apart from help, the command prints only the report on the input that it read. A refused
+  description gets none, and a description's exit code is 0 only if all its report was written.
+
+The proofs cover the runs that finish, and don't show that a run does. They count lengths and rates
+in whole numbers of any size, which a rational motion can always be scaled to. They take the claims
+of Stet's own libraries as given.
+
+## What's checked as it runs
+The program would stop if one of these failed: that a common factor leaves no remainder, that an
+index is in range, and that a joint's two links differ and are in the list of links.
 
 ## What's only tested
-Reading the description, finding the loops, writing their equations, turning the solver's answer into
-speeds and printing the report are only tested. So is that no redundant constraint is missed, and
-that one pose has no effect on another. The tests read the printed report back for generated
-mechanisms, and compare it with a separate model that follows each link's velocity and uses no
-loops. They also try known linkages, damaged input, 1,000 joints and numbers of 20,000 digits.
+- **Reading:** which descriptions are accepted, which mistake is reported, and that each name, motor,
+  position and axis goes to the right link or joint. That includes refusing a loose link.
+- **The rest of the report's words:** the overview, the sentence under the verdict, each motion's
+  heading, the figures after "about", the formulas under "Speeds relative to the motors", and the
+  printing of the held motions and of the redundant constraints.
+- **The choices that NOTES.md lists:** which loops are used and in what order, which joints lead the
+  motions, and how far a square root is simplified. So is that fractions are in lowest terms.
+
+The tests check every line of the report for generated mechanisms, against a separate model. That
+follows each link's velocity, and only uses the printed loops to name their redundant equations. They
+also try known linkages, pairs of mistakes, damaged input, 1,000 joints and numbers of 20,000 digits.
