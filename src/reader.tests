@@ -214,3 +214,12 @@ test "a comment begins at the first #, and may hold any bytes" {
   commented = read(concat([comment, "\n", lines.map(line => concat([line, comment])).join("\n")]))
   expect commented == read(lines.join("\n"))
 }
+
+// An editor shows each of these descriptions with two poses, or with a motor.
+test "text after a carriage return isn't lost in a comment or a pose's name" {
+  slider = "links a b\nslider S a b\n"
+  message = "this line has a line break that isn't LF or CR LF"
+  expect refusal("{slider}pose p\nS axis 1 0 0\n# flat\rpose q\rS axis 0 1 0\r") == "5: {message}"
+  expect refusal("{slider}# the drive\rmotors S\npose p\nS axis 1 0 0\n") == "3: {message}"
+  expect refusal("{slider}pose p\rS axis 1 0 0\rpose q\nS axis 0 1 0\n") == "3: {message}"
+}
