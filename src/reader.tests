@@ -223,3 +223,39 @@ test "text after a carriage return isn't lost in a comment or a pose's name" {
   expect refusal("{slider}# the drive\rmotors S\npose p\nS axis 1 0 0\n") == "3: {message}"
   expect refusal("{slider}pose p\rS axis 1 0 0\rpose q\nS axis 0 1 0\n") == "3: {message}"
 }
+
+// All that Unicode counts as the end of a line.
+table Ending          | text: Str {
+  lf                  | "\n"
+  cr_lf               | "\r\n"
+  cr                  | "\r"
+  vertical_tab        | "\u{b}"
+  form_feed           | "\u{c}"
+  next_line           | "\u{85}"
+  line_separator      | "\u{2028}"
+  paragraph_separator | "\u{2029}"
+}
+
+// Some lines in a row get another ending, as if they'd been pasted in from another file.
+test "whatever ends its lines, a description is read whole or refused" {
+  ending = each(Ending.all)
+  layout = each("LINE", "LINE # a note", "# a note\nLINE")
+  lines =
+    slips.flat_map(((right, _)) => layout.replace("LINE", right).lines().map(line => "{line}"))
+  whole = read(lines.join("\n"))
+  for start in 0..lines.size {
+    for end in start..=lines.size {
+      var text = ""
+      for index, line in lines {
+        text += line + if start <= index < end { ending.text } else { "\n" }
+      }
+
+      found = read(text) catch _ {
+        expect ending is not :lf | :cr_lf
+        continue
+      }
+
+      expect found == whole
+    }
+  }
+}
