@@ -23,8 +23,10 @@
   `links` and `motors` may be repeated, and a mechanism needn't have a motor.
 - A link's or a joint's name is a letter and then letters, digits, `_` or `-`, and isn't a keyword. A
   pose's name is the rest of its line. No two links, two joints or two poses share a name.
+- A line ends with LF or CR LF. Any other line break is refused, even in a comment, since it could
+  hide the text after it. But a carriage return or a form feed at either end of a line is ignored.
 - `#` begins a comment, anywhere in a line. The rest has to be UTF-8 with no control characters,
-  except that a tab, a carriage return or a form feed counts as a space.
+  except that a tab counts as a space.
 - There has to be at least one joint and one pose. A joint can't join a link to itself.
 - Joints have to connect all the links, since a loose one could drift while every joint was still.
 - No link is marked as the ground, since joint speeds are the same whichever is fixed.

@@ -7,13 +7,17 @@ import ./mechanism { Axis, Description, Joint, Kind, Mechanism, Placement, Point
 // Something that's wrong with a description. It has no line if it's about the whole of it.
 pub data Mistake { line: Int?, message: Text }
 
-type Line { number: Int, words: List<Text>, is_utf8: Bool }
+type Line { number: Int, words: List<Text>, is_utf8: Bool, has_stray_break: Bool }
 
 fn Line.mistake(self, take message: Text) -> Mistake { Mistake { line: @number, message } }
 
 // Each line is checked as it's reached, so that a mistake on an earlier one is reported first.
 fn Line.check_characters(self) {
   if not @is_utf8 { fail @mistake("the line isn't UTF-8") }
+  if @has_stray_break {
+    fail @mistake("this line has a line break that isn't LF or CR LF")
+  }
+
   if @words.any(word => word.char_list().any(letter => letter.is_unsafe_to_print())) {
     fail @mistake("the line has a control character")
   }
@@ -47,24 +51,31 @@ pub fn read(bytes: [u8]) -> Description {
   Description { mechanism, poses }
 }
 
-// Leaves out comments and blank lines.
+// Leaves out comments and blank lines. A line with no words is kept only to be refused.
 fn split_lines(bytes: [u8]) -> List<Line> {
   var lines = List<Line>(), number = 0
   for raw in (bytes.strip_prefix("\u{feff}") else bytes).split('\n') {
     number += 1
     (content, _) = raw.cut('#')
     words = content.words().map(word => word.utf8_lossy())
-    if words.is_empty() { continue }
-    lines.push(Line { number, words, is_utf8: content.utf8() is not none })
+    has_stray_break = raw.trim().utf8_lossy().char_list().any(letter => is_line_break(letter))
+    if words.is_empty() and not has_stray_break { continue }
+    lines.push(Line { number, words, is_utf8: content.utf8() is not none, has_stray_break })
   }
 
   lines
 }
 
+// Some editors begin a new line after one of these and others don't, so what follows it may or may
+// not be meant as part of a comment or a pose's name.
+fn is_line_break(letter: Char) -> Bool {
+  letter is '\r' | '\u{b}' | '\u{c}' | '\u{85}' | '\u{2028}' | '\u{2029}'
+}
+
 fn pose_starts(lines: [Line]) -> List<Size> {
   var starts = List<Size>()
   for index, line in lines {
-    if line.words[0] == "pose" { starts.push(index) }
+    if line.words is ["pose", ..] { starts.push(index) }
   }
 
   starts

@@ -8,7 +8,7 @@ const arm = """
 
 test "reads links, joints, motors and poses" {
   text = "{arm}pose half out\n reach axis 0.5 1/3 0\n shoulder at 1 -2/4 0.75 axis 0 0 -7\n"
-  spaced = text.replace(" ", each(" ", "\t", "\r", "\u{c}"))
+  spaced = text.replace(" ", each(" ", "\t"))
   description = read(each(spaced, spaced.replace("\n", "\r\n"), "\u{feff}{spaced}"))
   expect description.mechanism.links == ["base", "upper", "hand"]
   expect description.mechanism.joints == [
@@ -38,6 +38,9 @@ test refusal {
   "links pose"             => "1: pose is a keyword, so it can't be a name"
   "links 2a"               => "1: 2a isn't a name, which is a letter and then letters, digits, _ or -"
   "links a\u{1b}"          => "1: the line has a control character"
+  "links a\rb"             => "1: this line has a line break that isn't LF or CR LF"
+  "links a\u{c}b"          => "1: this line has a line break that isn't LF or CR LF"
+  "# one\r# two"           => "1: this line has a line break that isn't LF or CR LF"
   ['\n', 0xff]             => "2: the line isn't UTF-8"
 }
 
@@ -120,7 +123,8 @@ const slips: List<(Text, List<Text>)> = [
 
 fn wrong_versions(index: Size) -> List<List<u8>> {
   (right, wrong) = slips[index]
-  wrong.map(line => concat([line])) + [concat([right, "\u{7}"]), concat([right, " ", [0xff]])]
+  wrong.map(line => concat([line]))
+    + [concat([right, "\u{7}"]), concat([right, " ", [0xff]]), concat(["# a note\r", right])]
 }
 
 test "of any two mistakes, the one on the earlier line is reported" {
@@ -208,8 +212,8 @@ test "a name is a letter and then letters, digits, _ or -, and isn't a keyword" 
   }
 }
 
-test "a comment begins at the first #, and may hold any bytes" {
-  comment = each(concat(["# one # two"]), concat(["#\u{1b}", [0xff]]))
+test "a comment begins at the first #, and may hold any bytes but a line break" {
+  comment = each(concat(["# one # two"]), concat(["#\u{1b}", [0xff, 0x85]]))
   lines = slips.map(((right, _)) => right)
   commented = read(concat([comment, "\n", lines.map(line => concat([line, comment])).join("\n")]))
   expect commented == read(lines.join("\n"))
@@ -258,4 +262,12 @@ test "whatever ends its lines, a description is read whole or refused" {
       expect found == whole
     }
   }
+}
+
+test "a carriage return or a form feed at either end of a line is only a space" {
+  space = each("\r", "\r\r", "\u{c}")
+  comment = each("", " # a note")
+  lines = slips.map(((right, _)) => right)
+  expect read(lines.map(line => "{space}{line}{comment}{space}\n{space}\n").join(""))
+    == read(lines.join("\n"))
 }
