@@ -271,3 +271,8 @@ test "a carriage return or a form feed at either end of a line is only a space" 
   expect read(lines.map(line => "{space}{line}{comment}{space}\n{space}\n").join(""))
     == read(lines.join("\n"))
 }
+
+test "a joint can't be named none" {
+  expect refusal("links a b\nslider none a b\nmotors none\npose p\nnone axis 1 0 0")
+    == "2: none is what the report calls an empty list, so it can't be a name"
+}
