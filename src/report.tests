@@ -212,3 +212,16 @@ test "a pose's results don't depend on the poses before it, and say how far they
   expect together.cut_text("Pose sample").1 == report_on(text).cut_text("Pose sample").1
   expect together.count("apply to this pose alone, with no promise about travel beyond it") == 2
 }
+
+fn lone_slider(name: Str, motors: Str) -> Text {
+  "links a b\nslider {name} a b\n{motors}\npose p\n{name} axis 1 0 0"
+}
+
+// The words that the report uses itself are the ones that a name could be mistaken for.
+test "whatever a motor is named, the overview doesn't read as if there were no motor" {
+  unpowered = report_on(lone_slider("S", ""))
+  for word in unpowered.words() {
+    powered = reader.read(lone_slider(word, "motors {word}")) catch _ { continue }
+    expect of(powered).cut_text("\n\n").0 != unpowered.cut_text("\n\n").0
+  }
+}
