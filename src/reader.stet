@@ -154,6 +154,10 @@ fn check_name(line: Line, name: Str) {
     fail line.mistake("{name} is a keyword, so it can't be a name")
   }
 
+  if name == "none" {
+    fail line.mistake("none is what the report calls an empty list, so it can't be a name")
+  }
+
   letters = name.char_list()
   is_name = unicode.is_letter(letters[0])
     and letters.all(letter => unicode.is_letter(letter) or letter is '0'..='9' | '_' | '-')
