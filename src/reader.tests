@@ -276,3 +276,13 @@ test "a joint can't be named none" {
   expect refusal("links a b\nslider none a b\nmotors none\npose p\nnone axis 1 0 0")
     == "2: none is what the report calls an empty list, so it can't be a name"
 }
+
+test "a name may have accents and vowel signs" {
+  expect is_name(each("e\u{301}paule", "कोहनी", "ข้อศอก"))
+}
+
+test "two poses can't share a name by typing its accent in two ways" {
+  pose = "shoulder at 0 0 0 axis 0 0 1\nreach axis 1 0 0\n"
+  expect refusal_after_arm("pose pli\u{e9}\n{pose}pose plie\u{301}\n{pose}")
+    == "8: there's already a pose pli\u{e9}"
+}
