@@ -286,3 +286,17 @@ test "two poses can't share a name by typing its accent in two ways" {
   expect refusal_after_arm("pose pli\u{e9}\n{pose}pose plie\u{301}\n{pose}")
     == "8: there's already a pose pli\u{e9}"
 }
+
+test "a letter is the same in every name, whether it's typed whole or in parts" {
+  for code in 0x80..=0x10ffff {
+    letter = Char.of(u32(code)) else continue
+    (whole, parts) = ("{letter}", unicode.nfd("{letter}"))
+    if not unicode.is_letter(letter) or parts == whole { continue }
+    plain = "links N b\nslider N N b\nmotors N\npose N\nN axis 1 0 0"
+    mixed =
+      "links {whole} b\nslider {parts} {parts} b\nmotors {whole}\npose {parts}\n{whole} axis 1 0 0"
+    expect refusal(mixed) == "accepted"
+    expect read(mixed) == read(plain.replace("N", whole))
+    expect refusal("links {whole} {parts}").starts_with("1: there's already a link")
+  }
+}
