@@ -22,7 +22,9 @@
 - Links, joints and motors come before the first pose, and a name is declared before it's used.
   `links` and `motors` may be repeated, and a mechanism needn't have a motor.
 - A link's or a joint's name is a letter and then letters, digits, `_` or `-`, and isn't a keyword
-  or `none`. A pose's name is the rest of its line. No two links, two joints or two poses share a name.
+  or `none`. A letter may carry accents or vowel signs. A pose's name is the rest of its line.
+- No two links, two joints or two poses share a name. An accented letter is the same whether it was
+  typed whole or in parts.
 - A line ends with LF or CR LF. Any other line break is refused, even in a comment, since it could
   hide the text after it. But a carriage return or a form feed at either end of a line is ignored.
 - `#` begins a comment, anywhere in a line. The rest has to be UTF-8 with no control characters,

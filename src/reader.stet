@@ -57,7 +57,9 @@ fn split_lines(bytes: [u8]) -> List<Line> {
   for raw in (bytes.strip_prefix("\u{feff}") else bytes).split('\n') {
     number += 1
     (content, _) = raw.cut('#')
-    words = content.words().map(word => word.utf8_lossy())
+
+    // An accented letter can be typed whole or in parts, and looks the same either way.
+    words = content.words().map(word => unicode.nfc(word.utf8_lossy()))
     has_stray_break = raw.trim().utf8_lossy().char_list().any(letter => is_line_break(letter))
     if words.is_empty() and not has_stray_break { continue }
     lines.push(Line { number, words, is_utf8: content.utf8() is not none, has_stray_break })
@@ -159,11 +161,20 @@ fn check_name(line: Line, name: Str) {
   }
 
   letters = name.char_list()
-  is_name = unicode.is_letter(letters[0])
-    and letters.all(letter => unicode.is_letter(letter) or letter is '0'..='9' | '_' | '-')
+  is_name = unicode.is_letter(letters[0]) and letters.all(letter => can_continue_name(letter))
   if not is_name {
     fail line.mistake("{name} isn't a name, which is a letter and then letters, digits, _ or -")
   }
+}
+
+fn can_continue_name(letter: Char) -> Bool {
+  unicode.is_letter(letter) or is_visible_mark(letter) or letter is '0'..='9' | '_' | '-'
+}
+
+// An accent or a vowel sign, which many languages can't write a word without.
+fn is_visible_mark(letter: Char) -> Bool {
+  unicode.category(letter) is :nonspacing_mark | :spacing_mark
+    and not unicode.is_default_ignorable(letter)
 }
 
 fn read_pose_name(heading: Line) -> Text {

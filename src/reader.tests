@@ -279,6 +279,7 @@ test "a joint can't be named none" {
 
 test "a name may have accents and vowel signs" {
   expect is_name(each("e\u{301}paule", "कोहनी", "ข้อศอก"))
+  expect not is_name(each("\u{301}e", "x\u{fe0f}", "x\u{34f}", "x\u{200b}"))
 }
 
 test "two poses can't share a name by typing its accent in two ways" {
