@@ -1,3 +1,6 @@
+import random
+import ./model { SampleJoint }
+
 const arm = """
   links base upper hand  # This is a comment.
   hinge shoulder base upper
@@ -299,5 +302,63 @@ test "a letter is the same in every name, whether it's typed whole or in parts" 
     expect refusal(mixed) == "accepted"
     expect read(mixed) == read(plain.replace("N", whole))
     expect refusal("links {whole} {parts}").starts_with("1: there's already a link")
+  }
+}
+
+// Lists the names in any order, on one line or several.
+fn name_lines(edit rng: random.Rng, keyword: Str, take names: List<Text>) -> Text {
+  rng.shuffle(edit names)
+  per_line = rng.between(1, names.size + 1)
+  var text = ""
+  for index, name in names {
+    text += if index % per_line == 0 { "\n{keyword} {name}" } else { " {name}" }
+  }
+
+  text + "\n"
+}
+
+// Places the joints in any order. Each pose has its own positions and axes.
+fn pose_lines(edit rng: random.Rng, joints: [SampleJoint], number: Int) -> Text {
+  var lines = List.filled_by(joints.size, index => {
+    place = joints[(index + number) % joints.size]
+    position = place.sixths.map(part => "{part}/6").join(" ")
+    at = if joints[index].is_hinge or index % 2 == 0 { "at {position}" } else { "" }
+    "J{index} {at} axis {place.axis.map(part => "{part}").join(" ")}\n"
+  })
+
+  rng.shuffle(edit lines)
+  "pose {number}\n{lines.join("")}"
+}
+
+test "every link, motor and placement is read, however they're ordered and grouped" (seed: u64) {
+  sample = model.sample(seed)
+  var rng = random.new(seed), motors = List<Text>()
+  var text = name_lines(edit rng, "links", List.filled_by(sample.link_count, link => "L{link}"))
+  for index, joint in sample.joints {
+    text += "{if joint.is_hinge { "hinge" } else { "slider" }} J{index} L{joint.from} L{joint.to}\n"
+    if joint.is_motor { motors.push("J{index}") }
+  }
+
+  text += name_lines(edit rng, "motors", motors)
+  pose_count = rng.between(1, 5)
+  for number in 0..pose_count { text += pose_lines(edit rng, sample.joints, number) }
+
+  Description { mechanism, poses } = read(text)
+  expect mechanism.links.size == sample.link_count and mechanism.joints.size == sample.joints.size
+  expect poses.map(pose => pose.name) == List.filled_by(pose_count, number => "{number}")
+  for index, joint in mechanism.joints {
+    given = sample.joints[index]
+    expect joint.name == "J{index}" and joint.is_motor == given.is_motor
+    expect (joint.kind == :hinge) == given.is_hinge
+    expect mechanism.links[joint.from] == "L{given.from}"
+    expect mechanism.links[joint.to] == "L{given.to}"
+    for number, pose in poses {
+      place = sample.joints[(index + number) % sample.joints.size]
+      Placement { position, axis } = pose.placements[index]
+      common = place.axis[0].gcd(place.axis[1]).gcd(place.axis[2])
+      expect "{axis}" == "{place.axis.map(part => part / common)}"
+      if not given.is_hinge { continue }
+      expect position == place.sixths.filter_map(part => fraction.parse("{part}/6"))
+    }
   }
 }
