@@ -138,6 +138,13 @@ pub fn of(mechanism: Mechanism, closed_loops: [Loop], pose: Pose) -> Analysis {
     }
   }
 
+  // None is named twice, since the report counts them.
+  claim every named in result.redundant {
+    every i in 0..named.size {
+      every j in 0..i { named[j] != named[i] }
+    }
+  }
+
   equations = velocity.equations(mechanism, closed_loops, pose)
   found = freedoms.solve(mechanism.joints, equations)
   prove every number in 0..equations.size {

@@ -67,6 +67,20 @@ pub spec fn are_loops_of(loops: [Loop], mechanism: Mechanism) -> Bool {
   (every steps in loops { is_closed(steps, mechanism.joints) }) and are_complete(loops, mechanism)
 }
 
+// The last step crosses a joint that's declared after all the others in the loop, and after all
+// those in earlier loops. So no loop repeats another, or is a sum of others.
+spec fn ends_with_new_joint(steps: [Step], earlier: [Loop]) -> Bool {
+  last = steps.last() else return false
+  (every step in steps[..steps.size - 1] { step.joint < last.joint })
+    and use_joints_before(earlier, last.joint)
+}
+
+spec fn use_joints_before(loops: [Loop], count: Int) -> Bool {
+  every steps in loops {
+    every step in steps { step.joint < count }
+  }
+}
+
 // A step, and the link at its far end.
 type Exit { step: Step, link: Size }
 
@@ -76,6 +90,9 @@ type Exit { step: Step, link: Size }
 pub fn find(mechanism: Mechanism) -> List<Loop> {
   claim are_loops_of(result, mechanism)
 
+  // A loop too many would be reported as six redundant constraints that the mechanism doesn't have.
+  claim every i, steps in result { ends_with_new_joint(steps, result[..i]) }
+
   joints = mechanism.joints
   var loops = List<Loop>(), exits = List.filled(mechanism.links.size, List<Exit>())
   for index, joint in joints {
@@ -84,6 +101,8 @@ pub fn find(mechanism: Mechanism) -> List<Loop> {
     invariant are_all_listed(exits, joints, index)
     invariant every steps in loops { is_closed(steps, joints) }
     invariant covers(loops, joints, index)
+    invariant use_joints_before(loops, index)
+    invariant every i, steps in loops { ends_with_new_joint(steps, loops[..i]) }
 
     forward = Step { joint: index, is_forward: true }
     backward = Step { joint: index, is_forward: false }
