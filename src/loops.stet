@@ -96,6 +96,8 @@ pub fn find(mechanism: Mechanism) -> List<Loop> {
   joints = mechanism.joints
   var loops = List<Loop>(), exits = List.filled(mechanism.links.size, List<Exit>())
   for index, joint in joints {
+    // The prover can do without most of these steps, but they show why the claims hold. The loops
+    // so far are closed, are enough for the joints so far, and each brought in a joint of its own.
     invariant exits.size == mechanism.links.size
     invariant are_real(exits, joints, index)
     invariant are_all_listed(exits, joints, index)
