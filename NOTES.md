@@ -3,7 +3,9 @@
 ## Open questions about the spec
 - **Should the poses of one file be checked against each other?** They aren't. Each is taken on its
   own, so a link that has a different length in two poses goes unnoticed. Real poses are seldom all
-  rational, and an exact check would refuse most rounded ones.
+  rational, and an exact check would refuse most rounded ones. But a typing slip can change a verdict:
+  with C at `5 0.1 0`, the flat pose of examples/four-bar.txt is called controlled. The report could
+  warn of a link whose length changes, if the owner says how much of a change is too much.
 - **Is a pose that can't move at all controlled?** It's called so, since holding the motors does
   stop every joint. The report also says that nothing can move.
 - **Does the length of an axis matter?** It doesn't, since the spec calls it a direction. Speeds are

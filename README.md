@@ -9,7 +9,7 @@ when the motors are held, and the redundant constraints.
 
 With no file, it reads standard input. It exits with 0 after a report, whatever the verdicts are,
 with 1 for a mistake in the description, with 2 for a wrong command line or a file that it can't
-read, and with 3 if output was lost.
+read, and with 3 if the report couldn't be written. A pipe that closes early ends it with 141.
 
 ## Describing a mechanism
 
@@ -80,7 +80,8 @@ for any mechanism and pose (`of` in src/analysis.stet):
   when no joint can move. One that isn't controlled comes with a motion in which no motor moves.
 - Each motion is alone in moving its leading joint, and no joint can move once all those are stopped.
   So no freedom is counted twice or missed.
-- A loop's equation is found redundant exactly when it follows from those before it.
+- A loop's equation is found redundant exactly when it follows from those before it. None is named
+  twice, and no loop is a repeat or a sum of others, so none is counted that isn't there.
 
 Those rest on proofs that each loop is closed, that the loops' equations allow just the possible
 motions, and that the arithmetic on fractions and the elimination are exact. On either side of them:
@@ -102,7 +103,8 @@ index is in range, and that a joint's two links differ and are in the list of li
 
 ## What's only tested
 - **Reading:** which descriptions are accepted, which mistake is reported, and that each name, motor,
-  position and axis goes to the right link or joint. That includes refusing a loose link.
+  position and axis goes to the right link or joint. That includes refusing a loose link, and that no
+  line or pose is skipped.
 - **The rest of the report's words:** the overview, the sentence under the verdict, each motion's
   heading, the figures after "about", the formulas under "Speeds relative to the motors", and the
   printing of the held motions and of the redundant constraints.
@@ -111,4 +113,5 @@ index is in range, and that a joint's two links differ and are in the list of li
 
 The tests check every line of the report for generated mechanisms, against a separate model. That
 follows each link's velocity, and only uses the printed loops to name their redundant equations. They
-also try known linkages, pairs of mistakes, damaged input, 1,000 joints and numbers of 20,000 digits.
+also try known linkages, pairs of mistakes, damaged input, mixed line endings, accented names, 1,000
+joints and numbers of 20,000 digits.
