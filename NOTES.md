@@ -1,15 +1,9 @@
 # Notes
 
 ## Open questions about the spec
-- **Should the poses of one file be checked against each other?** They aren't. Each is taken on its
-  own, so a link that has a different length in two poses goes unnoticed. Real poses are seldom all
-  rational, and an exact check would refuse most rounded ones. But a typing slip can change a verdict:
-  with C at `5 0.1 0`, the flat pose of examples/four-bar.txt is called controlled. The report could
-  warn of a link whose length changes, if the owner says how much of a change is too much.
-- **Is a pose that can't move at all controlled?** It's called so, since holding the motors does
-  stop every joint. The report also says that nothing can move.
-- **Does the length of an axis matter?** It doesn't, since the spec calls it a direction. Speeds are
-  true speeds, so an axis such as `1 1 0` can put a square root in one, which is printed exactly.
+- **Under `Loads: NOT BALANCED`, does a held motion in which the loads have no power get a line?** It
+  doesn't. The ticket's "each of those motions" is read as those in which the power isn't zero, just
+  as a point's zeros are left out. Its cases have only one held motion, so they don't settle this.
 
 ## Rules that must always hold
 1. Every motion that's reported satisfies every loop equation exactly: it pulls no joint apart.
@@ -19,27 +13,41 @@
 5. A constraint is called redundant only if the others already enforce it.
 6. The results for a pose depend on that pose alone, and say that they promise nothing beyond it.
 7. A description with a mistake in it is refused, and nothing is guessed or rounded to make it fit.
+8. With the efforts given, the motors' power and the loads' add to exactly zero in every possible
+   motion. Loads are NOT BALANCED only if no efforts could do that.
+9. A point is called held only if it can't move or turn while the motors are held.
+10. Points and loads only add to the end of a pose's report. A description without them is read and
+    reported as if they didn't exist, even if it has names such as `ground`, `point` or `force`.
 
 ## Other rules
-- Links, joints and motors come before the first pose, and a name is declared before it's used.
-  `links` and `motors` may be repeated, and a mechanism needn't have a motor.
-- A link's or a joint's name is a letter and then letters, digits, `_` or `-`, and isn't a keyword
-  or `none`. A letter may carry accents or vowel signs. A pose's name is the rest of its line.
-- No two links, two joints or two poses share a name. An accented letter is the same whether it was
-  typed whole or in parts.
+- Links, joints, motors, the ground and points come before the first pose, and a name is declared
+  before it's used. `links` and `motors` may be repeated, and a mechanism needn't have a motor.
+- A link's, a joint's or a point's name is a letter and then letters, digits, `_` or `-`, and isn't
+  `links`, `hinge`, `slider`, `motors`, `pose` or `none`. A letter may carry accents or vowel signs.
+  A pose's name is the rest of its line.
+- No two links, two joints, two points or two poses share a name, and nor do a joint and a point. An
+  accented letter is the same whether it was typed whole or in parts.
 - A line ends with LF or CR LF. Any other line break is refused, even in a comment, since it could
   hide the text after it. But a carriage return or a form feed at either end of a line is ignored.
 - `#` begins a comment, anywhere in a line. The rest has to be UTF-8 with no control characters,
   except that a tab counts as a space.
 - There has to be at least one joint and one pose. A joint can't join a link to itself.
 - Joints have to connect all the links, since a loose one could drift while every joint was still.
-- No link is marked as the ground, since joint speeds are the same whichever is fixed.
+- `ground` is given once at most, before or after the points. Points need it. Alone it changes
+  nothing, since joint speeds are the same whichever link is fixed.
+- A point can't be a motor. It may be fixed in the ground, where it's held and its load needs no effort.
+- Poses aren't checked against each other, so a link whose length changes goes unnoticed, and so does
+  a point that wanders in its link.
+- A pose that can't move at all is "controlled, but locked", and any loads on it are balanced.
 - A slider may be given an `at`, which makes no difference.
 - Only the first mistake is reported, reading from the top, and then no pose is. Something that's
   missing, such as a joint for a loose link or a placement in a pose, is noticed where the
-  declarations or that pose end. Its message gives the line of the link or of the pose's heading.
+  declarations or that pose end. Its message gives the line of the link or of the pose's heading. A
+  missing ground comes after loose links and gives the first point's line, and a pose's missing points
+  come after its missing joints.
 - Motions are led by motors where they can be, and otherwise by the joints that were declared first.
   If motors have to keep in step, the later ones are given in terms of the earlier.
+- A motor that keeps in step with several others is in the effort line of each of them.
 - Loops are numbered in the order that their last joints were declared, and each takes the shortest
   way around by the joints before that one. That decides which equations are named as redundant, but
   not how many.
