@@ -9,16 +9,30 @@ pub type Kind = hinge | slider
 pub data Joint { name: Text, kind: Kind, from: Size, to: Size, is_motor: Bool = false }
   where from != to
 
-pub data Mechanism { links: List<Text>, joints: List<Joint> }
-  where every joint in joints { joint.from < links.size and joint.to < links.size }
+// A point that's fixed in a link.
+pub data Point { name: Text, link: Size }
 
-pub type Point = List<Fraction> where it.size == 3
+// The ground is the link that points are seen from.
+pub data Mechanism {
+  links: List<Text>,
+  joints: List<Joint>,
+  ground: Size? = none,
+  points: List<Point> = [],
+}
+  where every joint in joints { joint.from < links.size and joint.to < links.size },
+    every point in points { point.link < links.size },
+    if ground is some(link) { link < links.size } else { points.is_empty() }
+
+pub type Triple = List<Fraction> where it.size == 3
 pub type Axis = List<Integer> where it.size == 3 and it.any(part => not part.is_zero())
 
 // The position is any point on a hinge's axis. A slider's makes no difference.
-pub data Placement { position: Point, axis: Axis }
+pub data Placement { position: Triple, axis: Axis }
 
-// There's a placement for each joint, in the same order.
-pub data Pose { name: Text, placements: List<Placement> }
+// Where a point is in one pose.
+pub data Site { position: Triple }
+
+// There's a placement for each joint and a site for each point, in the same order.
+pub data Pose { name: Text, placements: List<Placement>, sites: List<Site> }
 
 pub data Description { mechanism: Mechanism, poses: List<Pose> }

@@ -2,7 +2,9 @@
 import graph
 import unicode
 import ./fraction { Fraction }
-import ./mechanism { Axis, Description, Joint, Kind, Mechanism, Placement, Point, Pose }
+import ./mechanism {
+  Axis, Description, Joint, Kind, Mechanism, Placement, Point, Pose, Site, Triple,
+}
 
 // Something that's wrong with a description. It has no line if it's about the whole of it.
 pub data Mistake { line: Int?, message: Text }
@@ -23,14 +25,17 @@ fn Line.check_characters(self) {
   }
 }
 
+// `ground` and `point` aren't among these, since descriptions had them as names before they had
+// points.
 const keywords: List<Text> = ["links", "hinge", "slider", "motors", "pose"]
 
 pub fn read(bytes: [u8]) -> Description {
   // Nothing is left out of a pose.
   claim if succeeds {
-    result.mechanism.joints.size > 0
-      and result.poses.size > 0
-      and every pose in result.poses { pose.placements.size == result.mechanism.joints.size }
+    result.mechanism.joints.size > 0 and result.poses.size > 0 and every pose in result.poses {
+      pose.placements.size == result.mechanism.joints.size
+        and pose.sites.size == result.mechanism.points.size
+    }
   }
 
   lines = split_lines(bytes)
@@ -45,7 +50,7 @@ pub fn read(bytes: [u8]) -> Description {
     if names.has(name) { fail heading.mistake("there's already a pose {name}") }
     names.add(name)
     body = lines[start + 1..starts.get(index + 1) else lines.size]
-    poses.push(Pose { name, placements: read_placements(mechanism, heading, body) })
+    poses.push(read_pose(mechanism, name, heading, body))
   }
 
   Description { mechanism, poses }
@@ -84,7 +89,14 @@ fn pose_starts(lines: [Line]) -> List<Size> {
 }
 
 // What has been declared so far, by name.
-type Parts { links: Map<Text, Link> = Map(), joints: Map<Text, Joint> = Map() }
+type Parts {
+  links: Map<Text, Link> = Map(),
+  joints: Map<Text, Joint> = Map(),
+  ground: Size? = none,
+  points: Map<Text, Point> = Map(),
+  first_point_line: Int? = none,
+}
+
 type Link { index: Size, line: Int }
 
 fn read_mechanism(lines: [Line]) -> Mechanism {
@@ -96,13 +108,27 @@ fn read_mechanism(lines: [Line]) -> Mechanism {
       ["motors", _, ..] => for name in line.words[1..] { parts.add_motor(line, name) }
       ["hinge", name, from, to] => parts.add_joint(line, :hinge, name, from, to)
       ["slider", name, from, to] => parts.add_joint(line, :slider, name, from, to)
+      ["ground", link] => parts.set_ground(line, link)
+      ["point", name, link] => parts.add_point(line, name, link)
       else => fail line.mistake("expected {expected_declaration(line.words[0])}")
     }
   }
 
   if parts.joints.is_empty() { fail Mistake { line: none, message: "there's no joint" } }
   parts.check_connected()
-  Mechanism { links: parts.links.keys(), joints: parts.joints.values() }
+  if parts.ground is none and parts.first_point_line is some(line) {
+    fail Mistake {
+      line,
+      message: "points need a ground, so name the fixed link with `ground LINK`",
+    }
+  }
+
+  Mechanism {
+    links: parts.links.keys(),
+    joints: parts.joints.values(),
+    ground: parts.ground,
+    points: parts.points.values(),
+  }
 }
 
 table expected_declaration(first_word: Str) -> Str {
@@ -110,7 +136,9 @@ table expected_declaration(first_word: Str) -> Str {
   "hinge"  => "`hinge NAME LINK LINK`"
   "slider" => "`slider NAME LINK LINK`"
   "motors" => "`motors JOINT...`"
-  else     => "links, hinge, slider, motors or pose"
+  "ground" => "`ground LINK`"
+  "point"  => "`point NAME LINK`"
+  else     => "links, hinge, slider, motors, ground, point or pose"
 }
 
 fn Parts.add_link(edit self, line: Line, name: Str) {
@@ -121,11 +149,29 @@ fn Parts.add_link(edit self, line: Line, name: Str) {
 }
 
 fn Parts.add_joint(edit self, line: Line, kind: Kind, name: Str, from: Str, to: Str) {
-  check_name(line, name)
-  if @joints.has(name) { fail line.mistake("there's already a joint {name}") }
+  @check_new_name(line, name)
   (first, second) = (@link_index(line, from), @link_index(line, to))
   if first == second { fail line.mistake("{name} joins the link {from} to itself") }
   @joints[name] = Joint { name, kind, from: first, to: second }
+}
+
+fn Parts.set_ground(edit self, line: Line, link: Str) {
+  if @ground is not none { fail line.mistake("there's already a ground") }
+  @ground = @link_index(line, link)
+}
+
+fn Parts.add_point(edit self, line: Line, name: Str, link: Str) {
+  @check_new_name(line, name)
+  point = Point { name, link: @link_index(line, link) }
+  @points[name] = point
+  if @first_point_line is none { @first_point_line = line.number }
+}
+
+// A pose places joints and points by name alone, so the two can't share one.
+fn Parts.check_new_name(self, line: Line, name: Str) {
+  check_name(line, name)
+  if @joints.has(name) { fail line.mistake("there's already a joint {name}") }
+  if @points.has(name) { fail line.mistake("there's already a point {name}") }
 }
 
 fn Parts.link_index(self, line: Line, name: Str) -> Size {
@@ -134,6 +180,10 @@ fn Parts.link_index(self, line: Line, name: Str) -> Size {
 }
 
 fn Parts.add_motor(edit self, line: Line, name: Str) {
+  if @points.has(name) {
+    fail line.mistake("{name} is a point, so it can't be a motor")
+  }
+
   edit joint = @joints.get(name) else fail line.mistake("there's no joint {name} above this line")
   if joint.is_motor { fail line.mistake("{name} already has a motor") }
   joint.is_motor = true
@@ -184,30 +234,50 @@ fn read_pose_name(heading: Line) -> Text {
   name
 }
 
-fn read_placements(mechanism: Mechanism, heading: Line, lines: [Line]) -> List<Placement> {
+fn read_pose(mechanism: Mechanism, name: Str, heading: Line, lines: [Line]) -> Pose {
   kinds = Map.of(mechanism.joints, joint => (joint.name, joint.kind))
-  var placed = Map<Text, Placement>()
+  points = Set.of(mechanism.points.map(point => point.name))
+  var placements = Map<Text, Placement>(), sites = Map<Text, Site>()
   for line in lines {
     line.check_characters()
-    joint = line.words[0]
-    if keywords.has(joint) {
-      fail line.mistake("`{joint}` has to come before the first pose")
+    word = line.words[0]
+    if placements.has(word) or sites.has(word) {
+      fail line.mistake("this pose already places {word}")
     }
 
-    kind = kinds.get(joint) else fail line.mistake("there's no joint {joint}")
-    if placed.has(joint) { fail line.mistake("this pose already places {joint}") }
-    placed[joint] = read_placement(line, kind)
+    if kinds.get(word) is some(kind) {
+      placements[word] = read_placement(line, kind)
+    } else if points.has(word) {
+      sites[word] = read_site(line)
+    } else if keywords.has(word) or line.words is ["ground", _] | ["point", _, _] {
+      fail line.mistake("`{word}` has to come before the first pose")
+    } else {
+      fail line.mistake(
+        "there's no {if points.is_empty() { "joint" } else { "joint or point" }} {word}"
+      )
+    }
   }
 
-  mechanism.joints.map(joint => {
-    placed.swap_remove(joint.name) else fail heading.mistake("this pose doesn't place {joint.name}")
-  })
+  Pose {
+    name,
+    placements: mechanism.joints.map(joint => take_placed(edit placements, joint.name, heading)),
+    sites: mechanism.points.map(point => take_placed(edit sites, point.name, heading)),
+  }
+}
+
+fn take_placed<T>(edit placed: Map<Text, T>, name: Str, heading: Line) -> T {
+  placed.swap_remove(name) else fail heading.mistake("this pose doesn't place {name}")
+}
+
+fn read_site(line: Line) -> Site {
+  [_, "at", _, _, _] = line.words else fail line.mistake("expected `{line.words[0]} at X Y Z`")
+  Site { position: read_triple(line, 2) }
 }
 
 fn read_placement(line: Line, kind: Kind) -> Placement {
   match line.words {
     [_, "at", _, _, _, "axis", _, _, _] => {
-      Placement { position: read_point(line, 2), axis: read_axis(line, 6) }
+      Placement { position: read_triple(line, 2), axis: read_axis(line, 6) }
     }
     [_, "axis", _, _, _] if kind == :slider => {
       Placement { position: List.filled(3, Fraction.zero()), axis: read_axis(line, 2) }
@@ -222,13 +292,13 @@ table expected_placement(kind: Kind) -> Str {
 }
 
 // Reads the three numbers that begin at the word `start`.
-fn read_point(line: Line, start: Size) -> Point {
+fn read_triple(line: Line, start: Size) -> Triple {
   line.words[start..start + 3].map(word => {
     fraction.parse(word) else fail line.mistake("{word} isn't a number such as 12, -0.25 or 3/4")
   })
 }
 
 fn read_axis(line: Line, start: Size) -> Axis {
-  direction = fraction.whole_ratios(read_point(line, start))
+  direction = fraction.whole_ratios(read_triple(line, start))
   Axis.of(direction) else fail line.mistake("the axis is zero, so it has no direction")
 }

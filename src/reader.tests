@@ -51,7 +51,7 @@ test refusal {
 fn refusal_after_arm(text: Str) -> Text { refusal("{arm}{text}") }
 
 test refusal_after_arm {
-  "ball B base hand"      => "5: expected links, hinge, slider, motors or pose"
+  "ball B base hand"      => "5: expected links, hinge, slider, motors, ground, point or pose"
   "hinge B base"          => "5: expected `hinge NAME LINK LINK`"
   "slider B"              => "5: expected `slider NAME LINK LINK`"
   "motors"                => "5: expected `motors JOINT...`"
@@ -200,6 +200,10 @@ test "a joint or a placement with a word added, left out or misspelled is refuse
 fn is_name(name: Str) -> Bool {
   as_link = refusal("links {name} b\nslider S {name} b\npose p\nS axis 1 0 0")
   as_joint = refusal("links a b\nslider {name} a b\npose p\n{name} axis 1 0 0")
+  as_point = refusal(
+    "links a b\nslider S a b\nground a\npoint {name} b\npose p\nS axis 1 0 0\n{name} at 0 0 0"
+  )
+  expect as_point.replace("4: ", "2: ") == as_joint
   expect as_link.starts_with("1: {name} is") == as_joint.starts_with("2: {name} is")
   expect (as_link == "accepted") == (as_joint == "accepted")
   as_link == "accepted"
@@ -361,4 +365,70 @@ test "every link, motor and placement is read, however they're ordered and group
       expect position == place.sixths.filter_map(part => fraction.parse("{part}/6"))
     }
   }
+}
+
+test "reads the ground and the points, which a pose places in any order" {
+  description = read("""
+    {arm}point tip hand
+    ground upper
+    point base base
+    pose p
+    base at 4 5 6
+    reach axis 1 0 0
+    tip at 1 -2/4 0.75
+    shoulder at 0 0 0 axis 0 0 1
+    """)
+
+  expect description.mechanism.ground == 1
+  expect description.mechanism.points
+    == [Point { name: "tip", link: 2 }, Point { name: "base", link: 0 }]
+  expect "{description.poses[0].sites.map(site => site.position)}" == "[[1, -1/2, 3/4], [4, 5, 6]]"
+}
+
+// The point is on line 5, and the line that's added after it is line 6.
+fn refusal_after_point(text: Str) -> Text { refusal_after_arm("point tip hand\n{text}") }
+
+const no_ground = "points need a ground, so name the fixed link with `ground LINK`"
+
+test refusal_after_point {
+  "ground"                   => "6: expected `ground LINK`"
+  "ground base hand"         => "6: expected `ground LINK`"
+  "ground foot"              => "6: there's no link foot above this line"
+  "ground base\nground base" => "7: there's already a ground"
+  "point hub"                => "6: expected `point NAME LINK`"
+  "point hub base hand"      => "6: expected `point NAME LINK`"
+  "point hub foot"           => "6: there's no link foot above this line"
+  "point tip base"           => "6: there's already a point tip"
+  "point reach base"         => "6: there's already a joint reach"
+  "hinge tip base hand"      => "6: there's already a point tip"
+  "motors tip"               => "6: tip is a point, so it can't be a motor"
+  "links foot"               => "6: no joints connect foot to base"
+  "point hub base"           => "5: {no_ground}"
+  "pose p\nground base"      => "5: {no_ground}"
+  "ground base\npose p"      => "7: this pose doesn't place shoulder"
+}
+
+// The pose begins on line 7, and the line that's added to it is line 10.
+fn refusal_of_site(text: Str) -> Text {
+  refusal_after_point("ground base\npose p\nshoulder at 0 0 0 axis 0 0 1\nreach axis 1 0 0\n{text}")
+}
+
+test refusal_of_site {
+  "tip at 1 2 3"               => "accepted"
+  ""                           => "7: this pose doesn't place tip"
+  "tip at 1 2 3\ntip at 1 2 3" => "11: this pose already places tip"
+  "tip at 1 2 x"               => "10: x isn't a number such as 12, -0.25 or 3/4"
+  "top at 1 2 3"               => "10: there's no joint or point top"
+  "point at 1 2 3"             => "10: there's no joint or point point"
+  "point hub base"             => "10: `point` has to come before the first pose"
+  "ground base"                => "10: `ground` has to come before the first pose"
+}
+
+test "a point's line has a position and no axis" {
+  line = each("tip", "tip at 1 2", "tip 1 2 3", "tip axis 1 2 3", "tip at 1 2 3 axis 0 0 1")
+  expect refusal_of_site(line) == "10: expected `tip at X Y Z`"
+}
+
+test "no word is reserved for points and loads" {
+  expect is_name(each("ground", "point", "force", "torque"))
 }

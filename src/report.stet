@@ -22,7 +22,7 @@ pub fn of(description: Description) -> Text {
 }
 
 fn overview(mechanism: Mechanism, closed_loops: [Loop]) -> Text {
-  Mechanism { links, joints } = mechanism
+  Mechanism { links, joints, .. } = mechanism
   var text = "Links: {links.size}\nJoints: {joints.size}\n"
   text += "Motors: {listed(joints.filter(joint => joint.is_motor).map(joint => joint.name))}\n"
   text += "Closed loops: {closed_loops.size}\n"
