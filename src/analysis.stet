@@ -7,6 +7,7 @@ import ./freedoms { Freedoms, Motion, closes_loops, holds_motors, is_still }
 import ./kinematics { is_possible }
 import ./loops { Loop }
 import ./mechanism { Mechanism, Pose }
+import ./points { Track }
 import ./speed { Speed, square_of_length }
 import ./velocity { Direction }
 
@@ -19,6 +20,7 @@ pub data Analysis {
   verdict: Verdict,
   motions: List<Speeds>,
   redundant: List<List<Direction>>,  // for each loop, the equations that follow from earlier ones
+  tracks: List<Track>,               // for each point
 }
 
 spec fn can_move(mechanism: Mechanism, pose: Pose) -> Bool {
@@ -153,11 +155,15 @@ pub fn of(mechanism: Mechanism, closed_loops: [Loop], pose: Pose) -> Analysis {
     redundant_means_enforced(number, equations, closed_loops, mechanism, pose)
   }
 
+  motions = found.motions()
   Analysis {
     verdict: verdict(found),
-    motions: found.motions().map(motion => speeds_in(motion, pose)),
+    motions: motions.map(motion => speeds_in(motion, pose)),
     redundant: List.filled_by(closed_loops.size, index => {
       Direction.all.filter(direction => found.is_redundant[6 * index + Int(direction)])
+    }),
+    tracks: List.filled_by(mechanism.points.size, point => {
+      points.track(mechanism, pose, point, motions)
     }),
   }
 }

@@ -32,11 +32,15 @@ pub fn Fraction.whole(take number: Integer) -> Fraction {
 
 pub fn Fraction.zero() -> Fraction { Fraction.whole(integers.zero()) }
 
+pub fn Fraction.is_zero(self) -> Bool { @numerator.is_zero() }
+
 pub fn Fraction.neg(self) -> Fraction {
   claim result.is_ratio(-@numerator.value(), @denominator.value())
 
   Fraction { numerator: @numerator.neg(), denominator: @denominator }
 }
+
+pub fn Fraction.add(self, other: Fraction) -> Fraction { @sub(other.neg()) }
 
 pub fn Fraction.sub(self, other: Fraction) -> Fraction {
   claim result.is_ratio(
@@ -48,6 +52,10 @@ pub fn Fraction.sub(self, other: Fraction) -> Fraction {
     @numerator.mul(other.denominator).sub(other.numerator.mul(@denominator)),
     @denominator.mul(other.denominator),
   )
+}
+
+pub fn Fraction.mul(self, other: Fraction) -> Fraction {
+  Fraction(@numerator.mul(other.numerator), @denominator.mul(other.denominator))
 }
 
 pub fn Fraction.times(self, factor: Integer) -> Fraction {

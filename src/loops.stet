@@ -1,4 +1,4 @@
-// Finds a mechanism's closed loops.
+// Finds a mechanism's closed loops, and paths between its links.
 part proofs/loops
 
 import ./mechanism { Joint, Mechanism }
@@ -106,53 +106,68 @@ pub fn find(mechanism: Mechanism) -> List<Loop> {
     invariant use_joints_before(loops, index)
     invariant every i, steps in loops { ends_with_new_joint(steps, loops[..i]) }
 
-    forward = Step { joint: index, is_forward: true }
-    backward = Step { joint: index, is_forward: false }
-    if shortest_path(exits, joints, index) is some(path) {
+    if shortest_path(exits, joint.from, joint.to, joints, index) is some(path) {
       proof loop_covers_joint(loops, joints, index, path)
-      loops.push(path + [backward])
+      loops.push(path + [Step { joint: index, is_forward: false }])
     } else {
       proof bridge_needs_no_loop(loops, joints, index)
     }
 
-    exits[joint.from].push(Exit { step: forward, link: joint.to })
-    exits[joint.to].push(Exit { step: backward, link: joint.from })
+    add_exits(edit exits, index, joint)
   }
 
   loops
 }
 
-// Finds a way from a joint's first link to its second, by the joints before it. It searches outward
-// from the goal, so that each link that's reached knows its next step toward it.
-fn shortest_path(exits: [List<Exit>], joints: [Joint], index: Size) -> List<Step>? {
-  proved require index < joints.size
-  proved require are_real(exits, joints, index) and are_all_listed(exits, joints, index)
-  spec joint = joints[index]
+fn add_exits(edit exits: [List<Exit>], index: Size, joint: Joint) {
+  exits[joint.from].push(Exit { step: Step { joint: index, is_forward: true }, link: joint.to })
+  exits[joint.to].push(Exit { step: Step { joint: index, is_forward: false }, link: joint.from })
+}
+
+// Returns none if no joints connect the two links.
+pub fn path_between(mechanism: Mechanism, start: Size, goal: Size) -> List<Step>? {
+  if start == goal { return List<Step>() }
+  joints = mechanism.joints
+  var exits = List.filled(mechanism.links.size, List<Exit>())
+  for index, joint in joints { add_exits(edit exits, index, joint) }
+  shortest_path(exits, start, goal, joints, joints.size)
+}
+
+// Finds a way from one link to another, by the first `_count` joints. It searches outward from the
+// goal, so that each link that's reached knows its next step toward it.
+fn shortest_path(
+  exits: [List<Exit>],
+  start: Size,
+  goal: Size,
+  _joints: [Joint],
+  _count: Size,
+) -> List<Step>? {
+  proved require start != goal and _count <= _joints.size
+  proved require are_real(exits, _joints, _count) and are_all_listed(exits, _joints, _count)
   claim if result is some(path) {
-    is_walk(path, joints, joint.from, joint.to) and every step in path { step.joint < index }
+    is_walk(path, _joints, start, goal) and every step in path { step.joint < _count }
   } else {
-    group(joints, index, joint.from) != group(joints, index, joint.to)
+    group(_joints, _count, start) != group(_joints, _count, goal)
   }
 
-  (start, goal) = (joints[index].from, joints[index].to)
   var toward_goal = Map<Size, Exit>(), waiting = Deque<Size>()
   waiting.push_back(goal)
   while not toward_goal.has(start) {
     // Each link that's been reached has a real step to another, so a path can only end at the goal.
-    invariant leads_to(goal, toward_goal, joints, index)
+    invariant leads_to(goal, toward_goal, _joints, _count)
     invariant every link in waiting.items() { is_reached(link, goal, toward_goal) }
     invariant every other in 0..exits.size {
       waiting.items().has(other) or is_explored(other, exits, goal, toward_goal)
     }
 
     link = waiting.pop_front() else {
-      proof search_stays_in_group(exits, joints, index, goal, toward_goal, start)
-      proof search_stays_in_group(exits, joints, index, goal, toward_goal, goal)
+      proof search_stays_in_group(exits, _joints, _count, goal, toward_goal, start)
+      proof search_stays_in_group(exits, _joints, _count, goal, toward_goal, goal)
       return none
     }
 
     for done, exit in exits[link] {
-      invariant leads_to(goal, toward_goal, joints, index) and is_reached(link, goal, toward_goal)
+      invariant leads_to(goal, toward_goal, _joints, _count) and is_reached(link, goal, toward_goal)
       invariant every i in 0..done { is_reached(exits[link][i].link, goal, toward_goal) }
       invariant every other in 0..exits.size {
         other == link or waiting.items().has(other) or is_explored(other, exits, goal, toward_goal)
@@ -167,7 +182,7 @@ fn shortest_path(exits: [List<Exit>], joints: [Joint], index: Size) -> List<Step
 
   var path = List<Step>(), here = start
   while toward_goal.get(here) is some(exit) {
-    invariant is_reached(here, goal, toward_goal) and is_walk(path, joints, start, here)
+    invariant is_reached(here, goal, toward_goal) and is_walk(path, _joints, start, here)
 
     path.push(exit.step)
     here = exit.link

@@ -12,7 +12,14 @@ pub data SampleJoint {
   axis: List<Int>,
 }
 
-pub data Sample { link_count: Int, joints: List<SampleJoint> }
+pub data SamplePoint { link: Int, sixths: List<Int> }
+
+pub data Sample {
+  link_count: Int,
+  joints: List<SampleJoint>,
+  ground: Int? = none,
+  points: List<SamplePoint> = [],
+}
 
 type Shape = planar | spherical | crowded | scattered
 
@@ -31,6 +38,22 @@ pub fn sample(seed: u64) -> Sample {
 
   rng.shuffle(edit joints)
   Sample { link_count, joints }
+}
+
+// The same mechanism as `sample(seed)`, with a ground and some points.
+pub fn sample_with_points(seed: u64) -> Sample {
+  bare = sample(seed)
+  var rng = random.new(~seed)
+  points = List.filled_by(rng.between(1, 3), _ => SamplePoint {
+    link: rng.below(bare.link_count),
+    sixths: if rng.chance(0.3) {
+      bare.joints[rng.below(bare.joints.size)].sixths
+    } else {
+      List.filled_by(3, _ => rng.between(-9, 9))
+    },
+  })
+
+  Sample { ..bare, ground: rng.below(bare.link_count), points }
 }
 
 fn sample_joint(edit rng: random.Rng, shape: Shape, from: Int, to: Int) -> SampleJoint {
@@ -57,12 +80,20 @@ pub fn Sample.description(self) -> Text {
     text += "\n{if joint.is_hinge { "hinge" } else { "slider" }} J{index}"
     text += " link{joint.from} link{joint.to}"
     if joint.is_motor { text += "\nmotors J{index}" }
-    position = joint.sixths.map(part => "{part}/6").join(" ")
+    position = in_sixths(joint.sixths)
     pose += "J{index} at {position} axis {joint.axis.map(part => "{part}").join(" ")}\n"
+  }
+
+  if @ground is some(link) { text += "\nground link{link}" }
+  for index, point in @points {
+    text += "\npoint P{index} link{point.link}"
+    pose += "P{index} at {in_sixths(point.sixths)}\n"
   }
 
   "{text}\n{pose}"
 }
+
+fn in_sixths(parts: [Int]) -> Text { parts.map(part => "{part}/6").join(" ") }
 
 // An equation, as pairs of an unknown and its coefficient. The first unknowns are the joints'
 // rates.
@@ -80,12 +111,21 @@ fn Sample.point_velocity(self, link: Int, sixths: [Int], part: Int, sign: Int) -
   ]
 }
 
-// The number of independent motions that also satisfy the `extra` equations. Link 0 is the ground.
+// A point's turn x, y and z and then its shift x, y and z, each times 6.
+pub fn Sample.point_parts(self, point: SamplePoint) -> List<Terms> {
+  List.filled_by(6, part => {
+    if part < 3 { return [(@spin(point.link, part), 6)] }
+    @point_velocity(point.link, point.sixths, part - 3, 1)
+  })
+}
+
+// The number of independent motions that also satisfy the `extra` equations. The ground is fixed,
+// or link 0 if there's none.
 pub fn Sample.motion_count(self, extra: [Terms]) -> Int {
   var equations = copy extra
   for part in 0..3 {
-    equations.push([(@spin(0, part), 1)])
-    equations.push([(@drift(0, part), 1)])
+    equations.push([(@spin(@ground else 0, part), 1)])
+    equations.push([(@drift(@ground else 0, part), 1)])
     for index, joint in @joints {
       (turn, slide) = if joint.is_hinge { (joint.axis[part], 0) } else { (0, joint.axis[part]) }
       equations.push([(@spin(joint.to, part), 1), (@spin(joint.from, part), -1), (index, -turn)])

@@ -2,6 +2,7 @@
 import ./analysis { Analysis, Speeds, Verdict }
 import ./loops { Loop }
 import ./mechanism { Description, Joint, Mechanism, Pose }
+import ./points { Track }
 import ./speed { Speed }
 import ./velocity { Direction }
 
@@ -56,6 +57,7 @@ fn pose_section(mechanism: Mechanism, closed_loops: [Loop], pose: Pose) -> Text 
     + "\n{joint_speeds(joints, found.motions)}"
     + "\n{held_motions(joints, found.motions)}"
     + "\n{redundant_constraints(found.redundant)}"
+    + point_tracks(mechanism, found.tracks)
 }
 
 const caveat = "These results apply to this pose alone, with no promise about travel beyond it."
@@ -171,6 +173,25 @@ fn redundant_constraints(by_loop: [List<Direction>]) -> Text {
   for index, directions in by_loop {
     if directions.is_empty() { continue }
     text += "    Loop {index + 1}: {listed(directions.map(direction => "{direction.label}"))}\n"
+  }
+
+  text
+}
+
+fn point_tracks(mechanism: Mechanism, tracks: [Track]) -> Text {
+  if tracks.is_empty() { return "" }
+  ground = mechanism.ground else panic("a mechanism with points has a ground")
+  var text = "\n  Points, as seen from {mechanism.links[ground]}:\n"
+  for index, track in tracks { text += track_lines(mechanism.points[index].name, track) }
+  text
+}
+
+fn track_lines(name: Str, track: Track) -> Text {
+  var text = "    {name}: {if track.is_held { "held" } else { "NOT HELD" }}\n"
+  for index, speeds in track.by_motion {
+    for direction, value in speeds {
+      text += speed_line("Motion {index + 1}, {direction.label}", value)
+    }
   }
 
   text

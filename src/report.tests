@@ -128,11 +128,17 @@ fn read_product(text: Str) -> Product {
 
 // The model's equation which says that a joint's speed is the sum of these products.
 fn speed_equation(sample: Sample, joint: Int, products: [Product]) -> Terms {
+  square = sample.joints[joint].axis.sum(part => part * part)
+  sum_equation(sample, [(joint, square)], square, products)
+}
+
+// The model's equation which says that quantity / sqrt(unit_square) is the sum of these products.
+fn sum_equation(sample: Sample, quantity: Terms, unit_square: Int, products: [Product]) -> Terms {
   squares = sample.joints.map(each => each.axis.sum(part => part * part))
-  var terms: Terms = [(joint, -squares[joint])], common = 1
+  var terms = quantity.map(((unknown, value)) => (unknown, -value)), common = 1
   for product in products {
     lead = product.joint else continue
-    square = product.radicand * squares[lead] * squares[joint]
+    square = product.radicand * squares[lead] * unit_square
     expect square.isqrt().pow(2) == square
     terms = terms.map(((unknown, value)) => (unknown, model.times(value, product.below)))
     terms.push((lead, model.times(model.times(product.above, common), square.isqrt())))
@@ -199,6 +205,74 @@ test "the printed formulas hold in every motion, and say which joints are loose"
   motion_count = sample.motion_count([])
   expect sample.motion_count(equations) == motion_count
   expect equations.size == sample.joints.size - motion_count
+}
+
+// Reads a value and the figure that may follow it, as a multiple of a joint's speed.
+fn read_value(text: Str, joint: Int) -> Product {
+  (exact, figure) = text.cut_text("  (about ")
+  expect (figure is none) == (exact.to_int() is not none)
+  Product { ..read_product(exact), joint }
+}
+
+fn checked_points(seed: u64) -> Text {
+  sample = model.sample_with_points(seed)
+  report = report_on(sample.description())
+  motions = printed_motions(report)
+  held_count = sample.held_motion_count()
+  var lines = section(report, "Points, as seen from link{sample.ground else 0}:")
+  for index, point in sample.points {
+    parts = sample.point_parts(point)
+    is_held = sample.held_motion_count(parts) == held_count
+    expect lines.remove(0) == "P{index}: {if is_held { "held" } else { "NOT HELD" }}"
+
+    var products = List.filled(6, List<Product>())
+    for at, motion in motions {
+      for part, label in ["turn x", "turn y", "turn z", "shift x", "shift y", "shift z"] {
+        value = lines.first()?.strip_prefix("Motion {at + 1}, {label} = ") else continue
+        products[part].push(read_value(value, motion.lead))
+        expect not value.starts_with("0")
+        lines.remove(0)
+      }
+    }
+
+    equations = List.filled_by(6, part => sum_equation(sample, parts[part], 36, products[part]))
+    expect sample.motion_count(equations) == motions.size
+  }
+
+  expect lines == []
+  report
+}
+
+test "each point moves as the model's does, and is held when the model's is" (seed: u64) {
+  _ = checked_points(seed)
+}
+
+test "some fixed samples have every kind of point" {
+  reports = List.filled_by(40, seed => checked_points(u64(seed)))
+  expect reports.any(text => text.contains("NOT HELD") and text.contains(": held\n      Motion"))
+  expect reports.any(text => text.contains(": held\n    P"))
+  expect reports.any(text => section(text, "Points").any(line => line.contains("sqrt")))
+}
+
+test "a ground alone changes nothing, and points only add to the end of a pose" (seed: u64) {
+  sample = model.sample_with_points(seed)
+  bare = report_on(model.sample(seed).description())
+  expect report_on(Sample { ..sample, points: [] }.description()) == bare
+  expect report_on(sample.description()).starts_with("{bare}\n  Points, as seen from ")
+}
+
+test "a point on a loose hinge's axis isn't held, since it can turn" {
+  report = report_on("""
+    links frame wheel
+    hinge axle frame wheel
+    ground frame
+    point hub wheel
+    pose p
+    axle at 1 2 0 axis 0 0 5
+    hub at 1 2 7
+    """)
+
+  expect section(report, "Points") == ["hub: NOT HELD", "Motion 1, turn z = 1"]
 }
 
 test "a pose's results don't depend on the poses before it, and say how far they apply" (

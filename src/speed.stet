@@ -69,6 +69,11 @@ pub fn relative(rate: Integer, axis: [Integer], lead_rate: Integer, lead_axis: [
   speed
 }
 
+// What a quantity that grows with a motion's rates comes to, when the lead joint's speed is 1.
+pub fn per_lead(amount: Fraction, lead_rate: Integer, lead_axis: [Integer]) -> Speed {
+  relative(amount.numerator, [integers.one()], lead_rate.mul(amount.denominator), lead_axis)
+}
+
 fn squared_length(axis: [Integer]) -> Integer {
   claim result.value() == square_of_length(axis)
 

@@ -1,4 +1,4 @@
-// Writes the velocity equations of a closed loop.
+// Writes the velocity equations of a closed loop, and adds up the velocities along a path.
 //
 // A joint's rate is its speed divided by the length of its axis, which keeps the equations
 // rational.
@@ -126,6 +126,20 @@ fn step_twist(mechanism: Mechanism, pose: Pose, step: Step) -> List<Fraction> {
 
   forward = twist(mechanism.joints[step.joint].kind, pose, step.joint)
   if step.is_forward { forward } else { forward.map(part => part.neg()) }
+}
+
+// How fast the link at the end of a path moves in each Direction, as seen from the one at its
+// start.
+pub fn along(mechanism: Mechanism, pose: Pose, steps: [Step], rates: [Integer]) -> List<Fraction> {
+  var sums = List.filled(6, Fraction.zero())
+  for step in steps {
+    rate = rates[step.joint]
+    if rate.is_zero() { continue }
+    parts = step_twist(mechanism, pose, step)
+    sums = List.filled_by(6, at => sums[at].add(parts[at].times(rate)))
+  }
+
+  sums
 }
 
 // Returns an equation for each Direction, in order.
