@@ -29,8 +29,9 @@ pub type Axis = List<Integer> where it.size == 3 and it.any(part => not part.is_
 // The position is any point on a hinge's axis. A slider's makes no difference.
 pub data Placement { position: Triple, axis: Axis }
 
-// Where a point is in one pose.
-pub data Site { position: Triple }
+// Where a point is in one pose, and what acts on its link there. A force or a torque that wasn't
+// written is zero, and `is_loaded` says whether either was.
+pub data Site { position: Triple, force: Triple, torque: Triple, is_loaded: Bool }
 
 // There's a placement for each joint and a site for each point, in the same order.
 pub data Pose { name: Text, placements: List<Placement>, sites: List<Site> }

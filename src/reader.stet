@@ -270,9 +270,23 @@ fn take_placed<T>(edit placed: Map<Text, T>, name: Str, heading: Line) -> T {
 }
 
 fn read_site(line: Line) -> Site {
-  [_, "at", _, _, _] = line.words else fail line.mistake("expected `{line.words[0]} at X Y Z`")
-  Site { position: read_triple(line, 2) }
+  (has_force, has_torque) = match line.words {
+    [_, "at", _, _, _] => (false, false)
+    [_, "at", _, _, _, "force", _, _, _] => (true, false)
+    [_, "at", _, _, _, "torque", _, _, _] => (false, true)
+    [_, "at", _, _, _, "force", _, _, _, "torque", _, _, _] => (true, true)
+    else => fail line.mistake("expected `{line.words[0]} at X Y Z [force X Y Z] [torque X Y Z]`")
+  }
+
+  Site {
+    position: read_triple(line, 2),
+    force: if has_force { read_triple(line, 6) } else { zeros() },
+    torque: if has_torque { read_triple(line, line.words.size - 3) } else { zeros() },
+    is_loaded: has_force or has_torque,
+  }
 }
+
+fn zeros() -> Triple { List.filled(3, Fraction.zero()) }
 
 fn read_placement(line: Line, kind: Kind) -> Placement {
   match line.words {
@@ -280,7 +294,7 @@ fn read_placement(line: Line, kind: Kind) -> Placement {
       Placement { position: read_triple(line, 2), axis: read_axis(line, 6) }
     }
     [_, "axis", _, _, _] if kind == :slider => {
-      Placement { position: List.filled(3, Fraction.zero()), axis: read_axis(line, 2) }
+      Placement { position: zeros(), axis: read_axis(line, 2) }
     }
     else => fail line.mistake("expected `{line.words[0]} {expected_placement(kind)}`")
   }

@@ -418,15 +418,46 @@ test refusal_of_site {
   ""                           => "7: this pose doesn't place tip"
   "tip at 1 2 3\ntip at 1 2 3" => "11: this pose already places tip"
   "tip at 1 2 x"               => "10: x isn't a number such as 12, -0.25 or 3/4"
+  "tip at 1 2 3 torque 1 y 3"  => "10: y isn't a number such as 12, -0.25 or 3/4"
   "top at 1 2 3"               => "10: there's no joint or point top"
   "point at 1 2 3"             => "10: there's no joint or point point"
   "point hub base"             => "10: `point` has to come before the first pose"
   "ground base"                => "10: `ground` has to come before the first pose"
 }
 
-test "a point's line has a position and no axis" {
-  line = each("tip", "tip at 1 2", "tip 1 2 3", "tip axis 1 2 3", "tip at 1 2 3 axis 0 0 1")
-  expect refusal_of_site(line) == "10: expected `tip at X Y Z`"
+test "a point's line has a position, then any force and then any torque" {
+  line = each(
+    "tip",
+    "tip at 1 2",
+    "tip 1 2 3",
+    "tip axis 1 2 3",
+    "tip at 1 2 3 axis 0 0 1",
+    "tip force 1 2 3",
+    "tip at 1 2 3 force",
+    "tip at 1 2 3 force 4 5",
+    "tip at 1 2 3 torque 4 5 6 7",
+    "tip at 1 2 3 force 4 5 6 force 7 8 9",
+    "tip at 1 2 3 torque 4 5 6 force 7 8 9",
+    "tip at 1 2 3 torque 4 5 6 torque 7 8 9",
+    "tip at 1 2 3 force 4 5 6 torque 7 8 9 0",
+  )
+
+  expect refusal_of_site(line) == "10: expected `tip at X Y Z [force X Y Z] [torque X Y Z]`"
+}
+
+fn load_of(words: Str) -> Text {
+  joints = "shoulder at 0 0 0 axis 0 0 1\nreach axis 1 0 0"
+  description = read("{arm}ground base\npoint tip hand\npose p\n{joints}\ntip at 1 2 3 {words}")
+  site = description.poses[0].sites[0]
+  "{site.force} {site.torque} {site.is_loaded}"
+}
+
+test load_of {
+  ""                            => "[0, 0, 0] [0, 0, 0] false"
+  "force 0 0 0"                 => "[0, 0, 0] [0, 0, 0] true"
+  "force 4 -6 0.5"              => "[4, -6, 1/2] [0, 0, 0] true"
+  "torque 4 -6 8"               => "[0, 0, 0] [4, -6, 8] true"
+  "force 4 5 6 torque 7 8 -9/6" => "[4, 5, 6] [7, 8, -3/2] true"
 }
 
 test "no word is reserved for points and loads" {
