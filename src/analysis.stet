@@ -5,6 +5,7 @@ part proofs/analysis
 import ./elimination { Equation, Trial, as_trial, satisfies }
 import ./freedoms { Freedoms, Motion, closes_loops, holds_motors, is_still }
 import ./kinematics { is_possible }
+import ./loads { Balance }
 import ./loops { Loop }
 import ./mechanism { Mechanism, Pose }
 import ./points { Track }
@@ -21,6 +22,7 @@ pub data Analysis {
   motions: List<Speeds>,
   redundant: List<List<Direction>>,  // for each loop, the equations that follow from earlier ones
   tracks: List<Track>,               // for each point
+  balance: Balance?,                 // none if the pose has no force or torque written
 }
 
 spec fn can_move(mechanism: Mechanism, pose: Pose) -> Bool {
@@ -156,6 +158,7 @@ pub fn of(mechanism: Mechanism, closed_loops: [Loop], pose: Pose) -> Analysis {
   }
 
   motions = found.motions()
+  is_loaded = pose.sites.any(site => site.is_loaded)
   Analysis {
     verdict: verdict(found),
     motions: motions.map(motion => speeds_in(motion, pose)),
@@ -165,6 +168,7 @@ pub fn of(mechanism: Mechanism, closed_loops: [Loop], pose: Pose) -> Analysis {
     tracks: List.filled_by(mechanism.points.size, point => {
       points.track(mechanism, pose, point, motions)
     }),
+    balance: if is_loaded { loads.balance(mechanism, pose, motions) } else { none },
   }
 }
 

@@ -12,7 +12,13 @@ pub data SampleJoint {
   axis: List<Int>,
 }
 
-pub data SamplePoint { link: Int, sixths: List<Int> }
+// The position, the force and the torque are each times 6.
+pub data SamplePoint {
+  link: Int,
+  sixths: List<Int>,
+  force: List<Int>? = none,
+  torque: List<Int>? = none,
+}
 
 pub data Sample {
   link_count: Int,
@@ -56,6 +62,22 @@ pub fn sample_with_points(seed: u64) -> Sample {
   Sample { ..bare, ground: rng.below(bare.link_count), points }
 }
 
+// The same again, with loads on some of the points. Many of their parts are zero, so that a pose
+// that isn't controlled is sometimes balanced.
+pub fn sample_with_loads(seed: u64) -> Sample {
+  var loaded = sample_with_points(seed), rng = random.new(seed ^ 0x5555)
+  for edit point in loaded.points {
+    if rng.chance(0.7) { point.force = sample_load(edit rng) }
+    if rng.chance(0.4) { point.torque = sample_load(edit rng) }
+  }
+
+  loaded
+}
+
+fn sample_load(edit rng: random.Rng) -> List<Int> {
+  List.filled_by(3, _ => if rng.chance(0.5) { 0 } else { rng.between(-20, 20) })
+}
+
 fn sample_joint(edit rng: random.Rng, shape: Shape, from: Int, to: Int) -> SampleJoint {
   is_hinge = shape == :spherical or rng.chance(0.75)
   spread = if shape == :scattered { 9 } else { 1 }
@@ -87,7 +109,10 @@ pub fn Sample.description(self) -> Text {
   if @ground is some(link) { text += "\nground link{link}" }
   for index, point in @points {
     text += "\npoint P{index} link{point.link}"
-    pose += "P{index} at {in_sixths(point.sixths)}\n"
+    pose += "P{index} at {in_sixths(point.sixths)}"
+    if point.force is some(force) { pose += " force {in_sixths(force)}" }
+    if point.torque is some(torque) { pose += " torque {in_sixths(torque)}" }
+    pose += "\n"
   }
 
   "{text}\n{pose}"
@@ -117,6 +142,19 @@ pub fn Sample.point_parts(self, point: SamplePoint) -> List<Terms> {
     if part < 3 { return [(@spin(point.link, part), 6)] }
     @point_velocity(point.link, point.sixths, part - 3, 1)
   })
+}
+
+// The total power of the loads, times 36.
+pub fn Sample.load_power(self) -> Terms {
+  var terms = Terms()
+  for point in @points {
+    sizes = (point.torque else List.filled(3, 0)) + (point.force else List.filled(3, 0))
+    for part, speed in @point_parts(point) {
+      terms.append(speed.map(((unknown, value)) => (unknown, value * sizes[part])))
+    }
+  }
+
+  terms
 }
 
 // The number of independent motions that also satisfy the `extra` equations. The ground is fixed,

@@ -1,5 +1,6 @@
 // Analyzes each pose of a description, and puts the results into words.
 import ./analysis { Analysis, Speeds, Verdict }
+import ./loads { Balance }
 import ./loops { Loop }
 import ./mechanism { Description, Joint, Mechanism, Pose }
 import ./points { Track }
@@ -58,6 +59,7 @@ fn pose_section(mechanism: Mechanism, closed_loops: [Loop], pose: Pose) -> Text 
     + "\n{held_motions(joints, found.motions)}"
     + "\n{redundant_constraints(found.redundant)}"
     + point_tracks(mechanism, found.tracks)
+    + load_balance(joints, found)
 }
 
 const caveat = "These results apply to this pose alone, with no promise about travel beyond it."
@@ -107,13 +109,13 @@ fn motion_heading(number: Int, lead: Joint) -> Text {
   "    Motion {number}, led by {leader} {lead.name}\n"
 }
 
-fn speed_line(name: Str, value: Speed) -> Text {
+fn speed_line(name: Str, value: Speed, indent: Str = "      ") -> Text {
   // The speed is written exactly. A rounded figure only ever comes after it.
-  spec exact = "      {name} = ".bytes + value.spelling()
+  spec exact = "{indent}{name} = ".bytes + value.spelling()
   claim result == exact + "\n" or result.starts_with(exact + "  (about ")
 
   rounded = if value.is_whole() { "" } else { "  (about {value.rounded()})" }
-  "      {name} = {value}{rounded}\n"
+  "{indent}{name} = {value}{rounded}\n"
 }
 
 fn joint_speeds(joints: [Joint], motions: [Speeds]) -> Text {
@@ -195,4 +197,51 @@ fn track_lines(name: Str, track: Track) -> Text {
   }
 
   text
+}
+
+fn load_balance(joints: [Joint], found: Analysis) -> Text {
+  balance = found.balance else return ""
+  match balance {
+    :balanced(efforts) => {
+      remark = if found.verdict == :not_controlled { ", but the pose isn't controlled" } else { "" }
+      "\n  Loads: balanced{remark}\n{effort_lines(joints, found.motions, efforts)}"
+    }
+    :not_balanced(powers) => "\n  Loads: NOT BALANCED\n{power_lines(powers)}"
+  }
+}
+
+fn power_lines(powers: Map<Size, Speed>) -> Text {
+  var text = ""
+  for index, power in powers {
+    text += speed_line("Power in motion {index + 1}", power, "    ")
+  }
+
+  text
+}
+
+// A motor that moves but leads no motion gets no line, since it's in its leaders' sums.
+fn effort_lines(joints: [Joint], motions: [Speeds], efforts: Map<Size, Speed>) -> Text {
+  var text = ""
+  for index, joint in joints {
+    if not joint.is_motor { continue }
+    if motions.find_where(motion => motion.lead == index) is some(led) {
+      text += speed_line(effort_sum(joints, motions[led]), efforts[led], "    ")
+    } else if not motions.any(motion => motion.by_joint.has(index)) {
+      text += "    {joint.name} needs no effort  (a motor that can't move)\n"
+    }
+  }
+
+  text
+}
+
+// Motors that keep in step can share a load in many ways, so only this sum is known.
+fn effort_sum(joints: [Joint], motion: Speeds) -> Text {
+  var sum = ""
+  for index, value in motion.by_joint {
+    if joints[index].is_motor {
+      sum += term(value, joints[index].name, is_first: sum.is_empty())
+    }
+  }
+
+  sum
 }

@@ -275,6 +275,131 @@ test "a point on a loose hinge's axis isn't held, since it can turn" {
   expect section(report, "Points") == ["hub: NOT HELD", "Motion 1, turn z = 1"]
 }
 
+// In every motion that leaves the motors still, the loads' power is the sum of those printed.
+fn check_powers(sample: Sample, motions: [PrintedMotion], lines: [Text]) {
+  var products = List<Product>(), left = copy lines
+  for at, motion in motions {
+    value = left.first()?.strip_prefix("Power in motion {at + 1} = ") else continue
+    expect not value.starts_with("0") and not sample.joints[motion.lead].is_motor
+    products.push(read_value(value, motion.lead))
+    left.remove(0)
+  }
+
+  expect left == []
+  equation = sum_equation(sample, sample.load_power(), 36 * 36, products)
+  expect sample.held_motion_count([equation]) == sample.held_motion_count()
+}
+
+// Each line adds up the motors' power in one motion. Together they cancel the loads' in every
+// motion.
+fn check_efforts(sample: Sample, motions: [PrintedMotion], lines: [Text]) {
+  var products = List<Product>(), left = copy lines
+  for index, joint in sample.joints {
+    if not joint.is_motor { continue }
+    if sample.motion_count([[(index, 1)]]) == motions.size {
+      expect left.remove(0) == "J{index} needs no effort  (a motor that can't move)"
+    }
+
+    motion = motions.first_where(each => each.lead == index) else continue
+    line = left.remove(0)
+    (sum, some(value)) = line.cut_text(" = ") else panic("a leader's line has a value")
+    expect sum == "J{index}" or sum.starts_with("J{index} ")
+    terms = sum.replace(" + ", " ").replace(" - ", " -").words().map(word => read_product(word))
+    expect terms == motion.speeds.filter_map((motor, speed) => {
+      if sample.joints[motor].is_motor { Product { ..speed, joint: motor } } else { none }
+    })
+
+    if value != "0" { products.push(read_value(value, index)) }  // Zero has no root to cancel.
+  }
+
+  expect left == []
+  opposite = sample.load_power().map(((unknown, value)) => (unknown, -value))
+  expect sample.motion_count([sum_equation(sample, opposite, 36 * 36, products)]) == motions.size
+}
+
+fn checked_loads(seed: u64) -> Text {
+  sample = model.sample_with_loads(seed)
+  report = report_on(sample.description())
+  (before, rest) = report.cut_text("\n  Loads: ")
+  expect before == report_on(model.sample_with_points(seed).description())
+  expect (rest is none) == sample.points.all(point => point.force is none and point.torque is none)
+  verdict = (rest else return report).lines()[0]
+  held_count = sample.held_motion_count()
+  if sample.held_motion_count([sample.load_power()]) < held_count {
+    expect verdict == "NOT BALANCED"
+    check_powers(sample, printed_motions(report), section(report, "Loads"))
+  } else {
+    expect verdict
+      == if held_count == 0 { "balanced" } else { "balanced, but the pose isn't controlled" }
+    check_efforts(sample, printed_motions(report), section(report, "Loads"))
+  }
+
+  report
+}
+
+test "the efforts cancel the loads' power in the model, whenever any could" (seed: u64) {
+  _ = checked_loads(seed)
+}
+
+test "some fixed samples have every kind of load" {
+  endings = List.filled_by(120, seed => "{checked_loads(u64(seed)).cut_text("Loads: ").1 else ""}")
+  cases: List<List<Text>> = [
+    ["balanced\n", "sqrt("],
+    ["but the pose isn't controlled", " = 0\n"],
+    ["Power in motion 2", "Power in motion 3"],
+    ["needs no effort", " = "],
+    [" + "],
+    [" - "],
+  ]
+
+  expect cases.filter(parts => not endings.any(text => parts.all(part => text.contains(part))))
+    == []
+}
+
+fn loaded_arm(motors: Str, load: Str) -> List<Text> {
+  report = report_on("""
+    links wall arm hand
+    slider out wall arm
+    slider up arm hand
+    {motors}
+    ground wall
+    point grip hand
+    pose p
+    out axis 1 1 0
+    up axis 0 0 1
+    grip at 0 0 0 force {load}
+    """)
+
+  section(report, "Loads")
+}
+
+test "a zero effort has no square root, and a motion with no power has no line" {
+  expect loaded_arm("motors up out", "0 0 -5") == ["out = 0", "up = 5"]
+  expect loaded_arm("", "0 0 -5") == ["Power in motion 2 = -5"]
+  expect loaded_arm("", "1 -1 0") == []
+}
+
+test "a motor that follows two others is in both of their lines" {
+  report = report_on("""
+    links frame carriage tool ram
+    slider X frame carriage
+    slider Y carriage tool
+    slider D frame ram
+    slider cross ram tool
+    motors D Y X
+    ground frame
+    point tip tool
+    pose p
+    X axis 1 0 0
+    Y axis 0 1 0
+    D axis 1 -1 0
+    cross axis 1 1 0
+    tip at 0 0 0 force 3 4 0
+    """)
+
+  expect section(report, "Loads") == ["X + 1/2*sqrt(2)*D = -3", "Y - 1/2*sqrt(2)*D = -4"]
+}
+
 test "a pose's results don't depend on the poses before it, and say how far they apply" (
   seed: u64,
 ) {

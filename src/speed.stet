@@ -1,4 +1,4 @@
-// One joint's speed relative to another's. An axis's length can put a square root in it.
+// A speed, or a power, relative to one joint's speed. An axis's length can put a square root in it.
 part proofs/speed
 
 import big { Integer }
@@ -71,6 +71,7 @@ pub fn relative(rate: Integer, axis: [Integer], lead_rate: Integer, lead_axis: [
 
 // What a quantity that grows with a motion's rates comes to, when the lead joint's speed is 1.
 pub fn per_lead(amount: Fraction, lead_rate: Integer, lead_axis: [Integer]) -> Speed {
+  if amount.is_zero() { return Speed { factor: amount, radicand: integers.one() } }
   relative(amount.numerator, [integers.one()], lead_rate.mul(amount.denominator), lead_axis)
 }
 
