@@ -44,7 +44,7 @@ test "a reader that goes away ends the tool with 141" with scenarios {
 
 // Changes one byte of a valid description, or cuts it short there.
 test "a damaged description is refused or analyzed, with no panic" (position: u16, new_byte: u8?) {
-  var input = copy four_bar
+  var input = each(copy four_bar, report_file("piston.txt").into_bytes())
   index = Int(position) % input.size
   if new_byte is some(byte) { input[index] = byte } else { input.truncate(index) }
   description = reader.read(input) catch _ { return }
@@ -84,4 +84,41 @@ test "a Bennett linkage moves only with its exact geometry" {
     "Independent motions: 0",
     "Redundant constraints: 2",
   ]
+}
+
+// Each NAME.txt is a description with points and loads, and NAME.out is its report.
+const reports = embed "../test/reports/"
+
+fn report_file(name: Str) -> Text {
+  (_, bytes) = reports.first_where(((file, _)) => file == name) else panic("it's in test/reports")
+  bytes.utf8_lossy()
+}
+
+test "reports on points and loads" with scenarios {
+  name = each("mast", "piston", "motors-in-step", "tilted-arm", "unreserved-words")
+  with_tool(() => {
+    expect run_command("", input: report_file("{name}.txt"))
+      == CommandResult { stdout: report_file("{name}.out") }
+  })
+}
+
+test "a mistake about a point stops the whole report" with scenarios {
+  arm = "links base arm\nhinge elbow base arm\nmotors elbow\n"
+  elbow = "  elbow at 0 0 0 axis 0 0 1\n"
+  (rest, message) = each(
+    (
+      "point tip arm\npoint hub arm\npose p\n{elbow}  tip at 1 0 0\n  hub at 0 0 0\n",
+      "line 4: points need a ground, so name the fixed link with `ground LINK`",
+    ),
+    (
+      "ground base\npoint tip arm\npose p\n{elbow}  tip at 1 0 0\npose q\n{elbow}",
+      "line 9: this pose doesn't place tip",
+    ),
+    ("ground base\npoint elbow arm\npose p\n{elbow}", "line 5: there's already a joint elbow"),
+  )
+
+  with_tool(() => {
+    expect run_command("", input: arm + rest)
+      == CommandResult { exit_code: 1, stderr: "freedoms: {message}\n" }
+  })
 }

@@ -31,6 +31,21 @@ expect_line '  Independent motions: 1'
 expect_line '    middle333 = middle0'
 expect_line '  Redundant constraints: 999'
 
+# The same lift has a unit weight at the middle of every bar. The two of stage i sink at 3/7 * i,
+# so the motor has to hold back 3/7 * 333 * 334.
+awk '/^pose/ {
+  print "ground bar0"
+  for (link = 0; link < 668; link++) print "point weight" link, "bar" link
+}
+{ print }
+END {
+  for (link = 0; link < 668; link++) print "weight" link, "at 0", link - link % 2 + 1, "0 force 0 -1 0"
+}' scissors > loaded
+"$PROGRAM" loaded > out
+expect_line '    weight667: held'
+expect_line '  Loads: balanced'
+expect_line '    middle0 = -333666/7  (about -4.767e4)'
+
 # A parallelogram that's lifted off the flat by one part in 10^20000 is still controlled.
 hair=0.$(awk 'BEGIN { for (i = 1; i < 20000; i++) printf "0"; print 1 }')
 sed "s|4/5|$hair|; s|0\.8|$hair|" "$(dirname "$0")/../examples/four-bar.txt" > thin
