@@ -2,7 +2,8 @@
 
 Finds exactly how a mechanism of rigid links, hinges and sliders can move at each of its poses. It
 prints the independent motions, each joint's speed relative to the motors, any motion that's left
-when the motors are held, and the redundant constraints.
+when the motors are held, and the redundant constraints. Given points and loads, it also prints how
+each point moves, whether it's held, and the efforts that the motors need.
 
     stet release -o out/freedoms
     out/freedoms examples/rover-mast.txt
@@ -67,6 +68,46 @@ For that description, the report's pose is:
   follow from those before them, and a flat loop has at least three. The number of motions is the
   one that counting joints gives, plus the number of redundant constraints.
 
+## Points and loads
+To follow a point, name the fixed link and the point's link before the first pose:
+
+    ground frame
+    point crown piston
+
+Each pose then places every point once, in any order among the joints:
+
+      crown at 6 0 0 force -100 0 0 torque 0 0 2
+
+- There's one `ground` at most, and points need it. A point is named as a joint is, can't share a
+  name with a joint or another point, and can't be a motor.
+- The force and the torque are each optional, but come in that order. They act on the point's link,
+  the force at the point. Unlike an axis's, their sizes count as written. There's no other weight,
+  and no friction.
+
+With those lines added to the description above, the pose's report ends:
+
+      Points, as seen from frame:
+        crown: held
+          Motion 1, shift x = -5/2  (about -2.500)
+
+      Loads: balanced
+        shaft = -250
+
+- For each motion, at its printed speeds, a point has its link's angular velocity (turn x, y, z) and
+  then its own velocity (shift x, y, z). Zeros are left out.
+- A point is `held` if holding the motors stops all six, which can be so in a pose that isn't
+  controlled. Otherwise it's `NOT HELD`.
+- `Loads` appears if the pose has any force or torque, even a zero one. They're `balanced`, or
+  `balanced, but the pose isn't controlled`, or `NOT BALANCED`. The last means that they have power
+  in a motion that's left when the motors are held. It gives no efforts, only a line such as
+  `Power in motion 2 = 5` for each such motion.
+- An effort is the torque or force that a motor puts on its joint's second link, and oppositely on
+  its first. It's positive the way that the joint's speed is.
+- Motors that keep in step can share a load in many ways. The leader's line, such as `A - 2*D = 30`,
+  adds up each motor's effort times its speed in the leader's motion, and any efforts that meet
+  those lines will do. The motors that follow get no line. One that can't move `needs no effort`.
+
+## Speed
 A scissor lift of 1,000 joints takes about 0.1 s and 100 MB, and memory grows with the square of the
 number of joints. Tangled loops make the exact numbers long: 1,000 skew hinges that were placed at
 random, in 165 loops, took 25 s.

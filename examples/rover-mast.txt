@@ -8,6 +8,8 @@ hinge side-foot deck side-shin
 hinge side-knee side-shin side-thigh
 hinge side-hip side-thigh head
 motors front-foot
+ground deck
+point camera head
 
 pose half raised
   front-foot at 1 0 0 axis 0 1 0
@@ -16,6 +18,7 @@ pose half raised
   side-foot  at 0 1 0 axis 1 0 0
   side-knee  at 0 5 3 axis 1 0 0
   side-hip   at 0 1 6 axis 1 0 0
+  camera at 0 0 7 force 0 0 -50
 
 # With the legs straight, the side knee can wobble while the motor is held.
 pose fully raised
@@ -25,3 +28,4 @@ pose fully raised
   side-foot  at 0 1 0  axis 1 0 0
   side-knee  at 0 1 5  axis 1 0 0
   side-hip   at 0 1 10 axis 1 0 0
+  camera at 0 0 11 force 0 0 -50

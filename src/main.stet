@@ -14,9 +14,19 @@ import ./report
 //     hinge shoulder ground arm
 //     slider reach arm hand
 //     motors shoulder reach
+//     ground ground  # the link that's fixed
+//     point grip hand
 //     pose level
 //       shoulder at 0 0 1/2 axis 0 1 0
 //       reach axis 1 0 0
+//       grip at 2 0 1/2 force 0 0 -10 torque 0 1 0
+//
+// The ground and the points are optional, but points need a ground. Each pose places every point,
+// and may give it a force, a torque or both, in that order. The report then says how each point
+// moves and whether holding the motors holds it. If a pose has a force or a torque, it also gives
+// the effort that each motor needs to balance them, or says that the loads are NOT BALANCED.
+// Motors that keep in step can share a load in many ways, so only a sum of their efforts is
+// given, such as A - 2*D = 30.
 data Options {
   file: cli.FileOrDash?,  // the description, which is read from standard input if it's left out
 }

@@ -34,6 +34,15 @@ test "a wrong command line exits with 2" with scenarios {
   })
 }
 
+test "the help's example has a point and a load, and can be run" with scenarios {
+  with_tool(() => {
+    help = run_command("--help").stdout
+    example = help.split_text("\n\n").list()[1]
+    expect run_command("", input: example).stdout
+      .ends_with("\n  Loads: balanced\n    shoulder = -21\n    reach = 0\n")
+  })
+}
+
 test "a reader that goes away ends the tool with 141" with scenarios {
   with_tool(() => {
     process = start_command("four-bar.txt")
