@@ -4,12 +4,12 @@ part proofs/analysis
 
 import ./elimination { Equation, Trial, as_trial, satisfies }
 import ./freedoms { Freedoms, Motion, closes_loops, holds_motors, is_still }
-import ./kinematics { is_possible }
+import ./kinematics { axis_square, is_possible }
 import ./loads { Balance }
 import ./loops { Loop }
 import ./mechanism { Mechanism, Pose }
 import ./points { Track }
-import ./speed { Speed, square_of_length }
+import ./speed { Speed }
 import ./velocity { Direction }
 
 pub type Verdict = controlled | locked | not_controlled
@@ -37,11 +37,6 @@ spec fn can_move_when_held(mechanism: Mechanism, pose: Pose) -> Bool {
       and holds_motors(rates, mechanism.joints)
       and not is_still(rates, mechanism.joints)
   }
-}
-
-spec fn axis_square(pose: Pose, joint: Int) -> Int {
-  placement = pose.placements.get(joint) else return 0
-  square_of_length(placement.axis)
 }
 
 // These are the speeds that the rates give, for just the joints that move.

@@ -1,4 +1,6 @@
 // Exact rational numbers of any size.
+part proofs/fraction
+
 import big { Integer, Nat }
 import ./integers
 
@@ -40,7 +42,17 @@ pub fn Fraction.neg(self) -> Fraction {
   Fraction { numerator: @numerator.neg(), denominator: @denominator }
 }
 
-pub fn Fraction.add(self, other: Fraction) -> Fraction { @sub(other.neg()) }
+pub fn Fraction.add(self, other: Fraction) -> Fraction {
+  claim result.is_ratio(
+    @numerator.value() * other.denominator.value() + other.numerator.value() * @denominator.value(),
+    @denominator.value() * other.denominator.value(),
+  )
+
+  Fraction(
+    @numerator.mul(other.denominator).add(other.numerator.mul(@denominator)),
+    @denominator.mul(other.denominator),
+  )
+}
 
 pub fn Fraction.sub(self, other: Fraction) -> Fraction {
   claim result.is_ratio(
@@ -55,6 +67,11 @@ pub fn Fraction.sub(self, other: Fraction) -> Fraction {
 }
 
 pub fn Fraction.mul(self, other: Fraction) -> Fraction {
+  claim result.is_ratio(
+    @numerator.value() * other.numerator.value(),
+    @denominator.value() * other.denominator.value(),
+  )
+
   Fraction(@numerator.mul(other.numerator), @denominator.mul(other.denominator))
 }
 

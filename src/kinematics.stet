@@ -1,12 +1,14 @@
 // What it means for a mechanism to move. Only claims use this, and it knows nothing of loops.
 //
-// Lengths are counted in a unit that's small enough to make every coordinate whole. A joint's rate
-// is its speed divided by the length of its axis.
+// Lengths are counted in a unit that's small enough to make every coordinate whole, and forces
+// and torques in units that are as much smaller. A joint's rate is its speed divided by the length
+// of its axis.
 part proofs/kinematics
 
 import ./elimination { Trial }
 import ./fraction { Fraction }
-import ./mechanism { Kind, Mechanism, Placement, Pose }
+import ./mechanism { Kind, Mechanism, Pose, Triple }
+import ./speed { square_of_length }
 
 pub spec data Vector { x: Int = 0, y: Int = 0, z: Int = 0 }
 
@@ -26,13 +28,27 @@ pub spec fn Vector.cross(self, other: Vector) -> Vector {
   }
 }
 
+pub spec fn Vector.dot(self, other: Vector) -> Int { @x * other.x + @y * other.y + @z * other.z }
+
+pub spec fn Vector.part(self, index: Int) -> Int {
+  if index == 0 { @x } else if index == 1 { @y } else { @z }
+}
+
+// Each of the fractions is this vector's part divided by `unit`.
+pub spec fn Vector.stands_for(self, parts: [Fraction], unit: Int) -> Bool {
+  parts.size == 3
+    and parts[0].is_ratio(@x, unit)
+    and parts[1].is_ratio(@y, unit)
+    and parts[2].is_ratio(@z, unit)
+}
+
 // How many of the small units make one of the description's.
 pub spec fn scale(pose: Pose) -> Int {
   opaque
 
   claim result > 0
 
-  denominators(pose.placements)
+  denominators(triples(pose))
 }
 
 // One coordinate of a joint's position, in the small units.
@@ -40,13 +56,9 @@ pub spec fn coordinate(pose: Pose, joint: Int, part: Int) -> Int {
   opaque
 
   require 0 <= joint < pose.placements.size, 0 <= part < 3
-  claim pose.placements[joint].position[part].is_ratio(result, scale(pose)) by {
-    denominator_divides(pose.placements, joint, part)
-    unfold scale(pose)
-  }
+  claim pose.placements[joint].position[part].is_ratio(result, scale(pose))
 
-  number = pose.placements[joint].position[part]
-  number.numerator.value() * other_denominators(pose.placements, joint, part)
+  in_small_units(pose, joint, part)
 }
 
 pub spec fn position(pose: Pose, joint: Int) -> Vector {
@@ -64,6 +76,36 @@ pub spec fn axis(pose: Pose, joint: Int) -> Vector {
     x: placement.axis[0].value(),
     y: placement.axis[1].value(),
     z: placement.axis[2].value(),
+  }
+}
+
+pub spec fn axis_square(pose: Pose, joint: Int) -> Int {
+  placement = pose.placements.get(joint) else return 0
+  square_of_length(placement.axis)
+}
+
+// Where a point is, and the force and the torque at it, in the small units.
+pub spec data Loading {
+  position: Vector = Vector {},
+  force: Vector = Vector {},
+  torque: Vector = Vector {},
+}
+
+pub spec fn loading(pose: Pose, point: Int) -> Loading {
+  opaque
+
+  claim if pose.sites.get(point) is some(site) {
+    result.position.stands_for(site.position, scale(pose))
+      and result.force.stands_for(site.force, scale(pose))
+      and result.torque.stands_for(site.torque, scale(pose))
+  }
+
+  if not 0 <= point < pose.sites.size { return Loading {} }
+  first = pose.placements.size + point
+  Loading {
+    position: small_vector(pose, first),
+    force: small_vector(pose, first + pose.sites.size),
+    torque: small_vector(pose, first + 2 * pose.sites.size),
   }
 }
 
@@ -102,4 +144,21 @@ pub spec fn Movement.has_rates(self, rates: Trial, mechanism: Mechanism, pose: P
 // The links can move so that the joints have these rates, and none is pulled apart.
 pub spec fn is_possible(rates: Trial, mechanism: Mechanism, pose: Pose) -> Bool {
   any movement: Movement { movement.has_rates(rates, mechanism, pose) }
+}
+
+// How one link moves, as seen from another.
+pub spec fn Movement.between(self, start: Int, end: Int) -> Velocity {
+  if not (0 <= start < @by_link.size and 0 <= end < @by_link.size) { return Velocity {} }
+  Velocity {
+    spin: @by_link[end].spin.plus(@by_link[start].spin.times(-1)),
+    drift: @by_link[end].drift.plus(@by_link[start].drift.times(-1)),
+  }
+}
+
+// The angular velocity of a point's link and the velocity of the point, as seen from the ground.
+pub spec fn Movement.of_point(self, point: Int, mechanism: Mechanism, pose: Pose) -> Velocity {
+  declared = mechanism.points.get(point) else return Velocity {}
+  ground = mechanism.ground else return Velocity {}
+  link = @between(ground, declared.link)
+  Velocity { spin: link.spin, drift: link.at(loading(pose, point).position) }
 }

@@ -1,6 +1,7 @@
 // Works out what the motors have to do to balance a pose's loads. In any motion, their power and
 // the loads' have to add up to zero.
 import big { Integer }
+import ./elimination { entry }
 import ./fraction { Fraction }
 import ./freedoms { Motion }
 import ./loops { Step }
@@ -16,6 +17,8 @@ pub type Balance =
   | not_balanced(powers: Map<Size, Speed>)
 
 pub fn balance(mechanism: Mechanism, pose: Pose, motions: [Motion]) -> Balance {
+  proved require every motion in motions { entry(motion.rates, motion.lead) > 0 }
+
   paths = List.filled_by(mechanism.points.size, point => points.path_to(mechanism, point))
   var efforts = Map<Size, Speed>(), powers = Map<Size, Speed>()
   for index, motion in motions {
@@ -33,6 +36,8 @@ pub fn balance(mechanism: Mechanism, pose: Pose, motions: [Motion]) -> Balance {
 
 // The total power of the loads, at these rates.
 fn power_at(mechanism: Mechanism, pose: Pose, paths: [List<Step>], rates: [Integer]) -> Fraction {
+  proved require every point, path in paths { points.is_path_to(path, point, mechanism) }
+
   var total = Fraction.zero()
   for point, site in pose.sites {
     parts = points.velocity_of(mechanism, pose, point, paths[point], rates)

@@ -71,6 +71,14 @@ pub fn relative(rate: Integer, axis: [Integer], lead_rate: Integer, lead_axis: [
 
 // What a quantity that grows with a motion's rates comes to, when the lead joint's speed is 1.
 pub fn per_lead(amount: Fraction, lead_rate: Integer, lead_axis: [Integer]) -> Speed {
+  proved require lead_rate.value() > 0 and square_of_length(lead_axis) > 0
+  claim result.is_ratio(
+    amount.numerator.value(),
+    1,
+    lead_rate.value() * amount.denominator.value(),
+    square_of_length(lead_axis),
+  )
+
   if amount.is_zero() { return Speed { factor: amount, radicand: integers.one() } }
   relative(amount.numerator, [integers.one()], lead_rate.mul(amount.denominator), lead_axis)
 }

@@ -5,7 +5,7 @@
 part proofs/velocity
 
 import big { Integer }
-import ./elimination { Equation, Trial, entry, satisfies, total, total_of_two }
+import ./elimination { Equation, Trial, as_trial, entry, satisfies, total, total_of_two }
 import ./fraction { Fraction, Multiplier, are_multiples }
 import ./freedoms { closes_loops }
 import ./integers
@@ -33,6 +33,20 @@ pub spec fn part_of(velocity: Velocity, direction: Direction) -> Int {
     :shift_x => velocity.drift.x
     :shift_y => velocity.drift.y
     :shift_z => velocity.drift.z
+  }
+}
+
+// A shift is counted in the small units of length, and a turn has no length in it.
+pub spec fn units(pose: Pose, direction: Direction) -> Int {
+  claim result > 0
+
+  if Int(direction) < 3 { 1 } else { kinematics.scale(pose) }
+}
+
+// These six fractions are the velocity, in the description's own units.
+pub spec fn are_parts_of(parts: [Fraction], velocity: Velocity, pose: Pose) -> Bool {
+  parts.size == 6 and every direction: Direction {
+    parts[Int(direction)].is_ratio(part_of(velocity, direction), units(pose, direction))
   }
 }
 
@@ -102,7 +116,7 @@ fn moment(pose: Pose, joint: Size, i: Size, j: Size) -> Fraction {
   proof {
     scale = kinematics.scale(pose)
     (along_i, along_j) = (coordinate(pose, joint, i), coordinate(pose, joint, j))
-    difference_is_ratio(
+    fraction.difference_is_ratio(
       difference,
       first,
       second,
@@ -128,15 +142,60 @@ fn step_twist(mechanism: Mechanism, pose: Pose, step: Step) -> List<Fraction> {
   if step.is_forward { forward } else { forward.map(part => part.neg()) }
 }
 
+pub spec fn are_sums_along(
+  sums: [Fraction],
+  steps: [Step],
+  rates: Trial,
+  mechanism: Mechanism,
+  pose: Pose,
+) -> Bool {
+  sums.size == 6 and every direction: Direction {
+    sums[Int(direction)].is_ratio(
+      gains(rates, mechanism, pose, direction).along(steps),
+      units(pose, direction),
+    )
+  }
+}
+
 // How fast the link at the end of a path moves in each Direction, as seen from the one at its
 // start.
 pub fn along(mechanism: Mechanism, pose: Pose, steps: [Step], rates: [Integer]) -> List<Fraction> {
+  claim are_sums_along(result, steps, as_trial(rates), mechanism, pose)
+
   var sums = List.filled(6, Fraction.zero())
-  for step in steps {
+  for index, step in steps {
+    invariant are_sums_along(sums, steps[..index], as_trial(rates), mechanism, pose)
+
+    prove every direction: Direction {
+      gains(as_trial(rates), mechanism, pose, direction).along(steps[..index + 1])
+        == gains(as_trial(rates), mechanism, pose, direction).along(steps[..index])
+          + step_part(step, direction, mechanism, pose) * entry(rates, step.joint)
+    } by {
+      one_more_step(steps, index, direction, as_trial(rates), mechanism, pose)
+    }
+
     rate = rates[step.joint]
     if rate.is_zero() { continue }
     parts = step_twist(mechanism, pose, step)
-    sums = List.filled_by(6, at => sums[at].add(parts[at].times(rate)))
+    sums = List.filled_by(6, at => {
+      term = parts[at].times(rate)
+      sum = sums[at].add(term)
+      proof {
+        direction = Direction.all[at]
+        before = gains(as_trial(rates), mechanism, pose, direction).along(steps[..index])
+        added = step_part(step, direction, mechanism, pose) * rate.value()
+        fraction.multiple_is_ratio(
+          term,
+          parts[at],
+          rate.value(),
+          step_part(step, direction, mechanism, pose),
+          units(pose, direction),
+        )
+        fraction.sum_is_ratio(sum, sums[at], term, before, added, units(pose, direction))
+      }
+
+      sum
+    })
   }
 
   sums

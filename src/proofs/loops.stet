@@ -215,3 +215,14 @@ proof fn search_stays_in_group(
     search_stays_in_group(exits, joints, count - 1, goal, toward_goal, joint.to)
   }
 }
+
+pub proof fn walk_stays_inside(steps: [Step], mechanism: Mechanism, start: Int, end: Int) {
+  require is_walk(steps, mechanism.joints, start, end)
+  claim start == end or (0 <= start < mechanism.links.size and 0 <= end < mechanism.links.size)
+
+  if steps.last() is some(last) {
+    joint = mechanism.joints[last.joint]
+    previous = if last.is_forward { joint.from } else { joint.to }
+    walk_stays_inside(steps[..steps.size - 1], mechanism, start, previous)
+  }
+}

@@ -44,3 +44,57 @@ proof fn same_squares(
 
   prove top * top * radicand * b == bottom * bottom * a
 }
+
+// A speed that's one ratio over a square root is another just when the two ratios are equal.
+pub proof fn Speed.has_one_ratio(
+  self,
+  above: Int,
+  below: Int,
+  other_above: Int,
+  other_below: Int,
+  square: Int,
+) {
+  require below > 0 and other_below > 0 and @is_ratio(above, 1, below, square)
+  claim @is_ratio(other_above, 1, other_below, square)
+    == (above * other_below == other_above * below)
+
+  unfold @is_ratio(above, 1, below, square)
+  unfold @is_ratio(other_above, 1, other_below, square)
+  (top, bottom) = (@factor.numerator.value(), @factor.denominator.value())
+  (first, second) = (above * other_below, other_above * below)
+  weight = top * top * @radicand.value() * square
+  prove (top > 0) == (above > 0) and (top < 0) == (above < 0)
+  prove weight * (below * below) == bottom * bottom * (above * above)
+  if first == second {
+    prove (other_above > 0) == (above > 0) and (other_above < 0) == (above < 0)
+    scale_squares(weight, bottom * bottom, above, below, other_above, other_below)
+  } else if @is_ratio(other_above, 1, other_below, square) {
+    prove (top > 0) == (other_above > 0) and (top < 0) == (other_above < 0)
+    prove weight * (other_below * other_below) == bottom * bottom * (other_above * other_above)
+    scale_squares(weight, bottom * bottom, above, below, other_above, other_below)
+    prove (first > 0) == (second > 0) and (first < 0) == (second < 0)
+    squares_decide(first, second)
+  }
+}
+
+proof fn scale_squares(left: Int, right: Int, a: Int, b: Int, c: Int, d: Int) {
+  require right > 0 and b > 0 and left * (b * b) == right * (a * a)
+  claim (left * (d * d) == right * (c * c)) == ((a * d) * (a * d) == (c * b) * (c * b))
+
+  gap = left * (d * d) - right * (c * c)
+  other_gap = (a * d) * (a * d) - (c * b) * (c * b)
+  prove gap * (b * b) == other_gap * right
+  zero_together(gap, b * b, other_gap, right)
+}
+
+proof fn zero_together(one: Int, one_factor: Int, other: Int, other_factor: Int) {
+  require one_factor > 0 and other_factor > 0 and one * one_factor == other * other_factor
+  claim (one == 0) == (other == 0)
+}
+
+proof fn squares_decide(one: Int, other: Int) {
+  require (one > 0) == (other > 0) and (one < 0) == (other < 0) and one * one == other * other
+  claim one == other
+
+  prove (one - other) * (one + other) == 0
+}

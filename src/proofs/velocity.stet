@@ -2,13 +2,6 @@
 // mechanism asks of them.
 part of velocity
 
-// A shift is counted in the small units of length, and a turn has no length in it.
-spec fn units(pose: Pose, direction: Direction) -> Int {
-  claim result > 0
-
-  if Int(direction) < 3 { 1 } else { kinematics.scale(pose) }
-}
-
 // What a step adds in one Direction, at a rate of 1.
 spec fn step_part(step: Step, direction: Direction, mechanism: Mechanism, pose: Pose) -> Int {
   joint = mechanism.joints.get(step.joint) else return 0
@@ -128,26 +121,6 @@ proof fn multiples_say_the_same(
       coefficients, left, multiplier.below, steps, direction, mechanism, pose, rates, steps.size,
     )
   }
-}
-
-proof fn difference_is_ratio(
-  difference: Fraction,
-  first: Fraction,
-  second: Fraction,
-  first_above: Int,
-  second_above: Int,
-  below: Int,
-) {
-  spec (a, b) = (first.numerator.value(), first.denominator.value())
-  spec (c, d) = (second.numerator.value(), second.denominator.value())
-
-  require first.is_ratio(first_above, below) and second.is_ratio(second_above, below)
-  require difference.is_ratio(a * d - c * b, b * d)
-
-  claim difference.is_ratio(first_above - second_above, below)
-
-  prove difference.numerator.value() * below * (b * d)
-    == (first_above - second_above) * difference.denominator.value() * (b * d)
 }
 
 spec fn differ_by(first: Velocity, second: Velocity, rate: Int, unit: Velocity) -> Bool {
@@ -387,5 +360,53 @@ proof fn equations_are_the_mechanisms(
         movement_cancels(closed_loops, movement, rates, mechanism, pose)
       }
     }
+  }
+}
+
+// The joints' motions along a walk add up to the difference between its two ends.
+pub proof fn walk_adds_up(
+  steps: [Step],
+  start: Int,
+  end: Int,
+  direction: Direction,
+  movement: Movement,
+  rates: Trial,
+  mechanism: Mechanism,
+  pose: Pose,
+) {
+  require movement.has_rates(rates, mechanism, pose)
+  require loops.is_walk(steps, mechanism.joints, start, end)
+  claim gains(rates, mechanism, pose, direction).along(steps)
+    == part_of(movement.between(start, end), direction)
+
+  movement_fits(direction, movement, rates, mechanism, pose)
+  levels = levels_in(movement, direction)
+  gains(rates, mechanism, pose, direction).add_up(levels, mechanism.joints, steps, start, end)
+  loops.walk_stays_inside(steps, mechanism, start, end)
+}
+
+proof fn one_more_step(
+  steps: [Step],
+  count: Int,
+  direction: Direction,
+  rates: Trial,
+  mechanism: Mechanism,
+  pose: Pose,
+) {
+  require 0 <= count < steps.size
+
+  spec all = gains(rates, mechanism, pose, direction)
+  claim all.along(steps[..count + 1])
+    == all.along(steps[..count])
+      + step_part(steps[count], direction, mechanism, pose) * rates.at(steps[count].joint)
+}
+
+pub proof fn parts_are_vectors(parts: [Fraction], velocity: Velocity, pose: Pose) {
+  require are_parts_of(parts, velocity, pose)
+  claim velocity.spin.stands_for(parts[..3], 1)
+  claim velocity.drift.stands_for(parts[3..], kinematics.scale(pose))
+
+  prove every direction in Direction.all {
+    parts[Int(direction)].is_ratio(part_of(velocity, direction), units(pose, direction))
   }
 }
