@@ -2,6 +2,7 @@
 // kinematics.stet's meaning of a possible motion, and not about the equations that stand for it.
 part proofs/analysis
 
+import ./basis
 import ./elimination { Equation, Trial, as_trial, satisfies }
 import ./freedoms { Freedoms, Motion, closes_loops, holds_motors, is_still }
 import ./kinematics { axis_square, is_possible }
@@ -56,6 +57,20 @@ spec fn Speeds.are_those_of(self, rates: Trial, pose: Pose) -> Bool {
 spec fn Speeds.are_possible(self, mechanism: Mechanism, pose: Pose) -> Bool {
   any rates: Trial {
     is_possible(rates, mechanism, pose) and @are_those_of(rates, pose)
+  }
+}
+
+spec fn Speeds.move_point(
+  self,
+  point: Int,
+  speeds: Map<Direction, Speed>,
+  mechanism: Mechanism,
+  pose: Pose,
+) -> Bool {
+  any rates: Trial {
+    is_possible(rates, mechanism, pose)
+      and @are_those_of(rates, pose)
+      and points.are_speeds_of(speeds, point, rates, @lead, mechanism, pose)
   }
 }
 
@@ -144,6 +159,19 @@ pub fn of(mechanism: Mechanism, closed_loops: [Loop], pose: Pose) -> Analysis {
     }
   }
 
+  // A point is held exactly when it can't move or turn while the motors are held.
+  claim result.tracks.size == mechanism.points.size
+  claim every point, track in result.tracks {
+    track.is_held == points.stays_put(point, mechanism, pose)
+  }
+
+  // Each point has exactly the velocity that it's given, when the joints have a motion's speeds.
+  claim every point, track in result.tracks {
+    track.by_motion.size == result.motions.size and every index, motion in result.motions {
+      motion.move_point(point, track.by_motion[index], mechanism, pose)
+    }
+  }
+
   equations = velocity.equations(mechanism, closed_loops, pose)
   found = freedoms.solve(mechanism.joints, equations)
   prove every number in 0..equations.size {
@@ -153,6 +181,7 @@ pub fn of(mechanism: Mechanism, closed_loops: [Loop], pose: Pose) -> Analysis {
   }
 
   motions = found.motions()
+  prove basis.is_basis(motions, mechanism, pose)
   is_loaded = pose.sites.any(site => site.is_loaded)
   Analysis {
     verdict: verdict(found),

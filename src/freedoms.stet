@@ -45,11 +45,11 @@ spec fn is_real(motion: Motion, joints: [Joint], equations: [Equation]) -> Bool 
     and entry(motion.rates, motion.lead) > 0
 }
 
-spec fn stops_leads(rates: Trial, motions: [Motion]) -> Bool {
+pub spec fn stops_leads(rates: Trial, motions: [Motion]) -> Bool {
   every motion in motions { rates.at(motion.lead) == 0 }
 }
 
-spec fn are_independent(motions: [Motion]) -> Bool {
+pub spec fn are_independent(motions: [Motion]) -> Bool {
   every i, one in motions {
     every j, other in motions { i == j or entry(one.rates, other.lead) == 0 }
   }

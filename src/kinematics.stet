@@ -16,6 +16,10 @@ pub spec fn Vector.plus(self, other: Vector) -> Vector {
   Vector { x: @x + other.x, y: @y + other.y, z: @z + other.z }
 }
 
+pub spec fn Vector.minus(self, other: Vector) -> Vector {
+  Vector { x: @x - other.x, y: @y - other.y, z: @z - other.z }
+}
+
 pub spec fn Vector.times(self, factor: Int) -> Vector {
   Vector { x: @x * factor, y: @y * factor, z: @z * factor }
 }
@@ -114,6 +118,10 @@ pub spec data Velocity { spin: Vector = Vector {}, drift: Vector = Vector {} }
 
 pub spec fn Velocity.at(self, point: Vector) -> Vector { @drift.plus(@spin.cross(point)) }
 
+pub spec fn Velocity.minus(self, other: Velocity) -> Velocity {
+  Velocity { spin: @spin.minus(other.spin), drift: @drift.minus(other.drift) }
+}
+
 // The two links move just as the joint between them allows, at this rate. A hinge's links stay
 // together at its position, and a slider's don't turn against each other.
 pub spec fn allows(
@@ -146,13 +154,17 @@ pub spec fn is_possible(rates: Trial, mechanism: Mechanism, pose: Pose) -> Bool 
   any movement: Movement { movement.has_rates(rates, mechanism, pose) }
 }
 
+// The joints' rates and the links' velocities at one instant.
+pub spec data State { rates: Trial, movement: Movement }
+
+pub spec fn State.is_real(self, mechanism: Mechanism, pose: Pose) -> Bool {
+  @movement.has_rates(@rates, mechanism, pose)
+}
+
 // How one link moves, as seen from another.
 pub spec fn Movement.between(self, start: Int, end: Int) -> Velocity {
   if not (0 <= start < @by_link.size and 0 <= end < @by_link.size) { return Velocity {} }
-  Velocity {
-    spin: @by_link[end].spin.plus(@by_link[start].spin.times(-1)),
-    drift: @by_link[end].drift.plus(@by_link[start].drift.times(-1)),
-  }
+  @by_link[end].minus(@by_link[start])
 }
 
 // The angular velocity of a point's link and the velocity of the point, as seen from the ground.

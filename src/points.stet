@@ -2,10 +2,11 @@
 part proofs/points
 
 import big { Integer }
+import ./basis { Gauge, is_basis, is_driven }
 import ./elimination { Trial, as_trial, entry }
 import ./fraction { Fraction }
-import ./freedoms { Motion }
-import ./kinematics { Movement, Vector, Velocity, axis_square }
+import ./freedoms { Motion, holds_motors, is_still }
+import ./kinematics { Movement, State, Vector, Velocity, axis_square }
 import ./loops { Step }
 import ./mechanism { Mechanism, Pose }
 import ./speed { Speed }
@@ -47,8 +48,18 @@ pub spec fn is_part(value: Speed?, above: Int, below: Int, square: Int) -> Bool 
   }
 }
 
+// In every motion that leaves the motors still, the point doesn't move and its link doesn't turn.
+pub spec fn stays_put(point: Int, mechanism: Mechanism, pose: Pose) -> Bool {
+  every state: State {
+    if state.is_real(mechanism, pose) and holds_motors(state.rates, mechanism.joints) {
+      state.movement.of_point(point, mechanism, pose) == Velocity {}
+    }
+  }
+}
+
 pub fn track(mechanism: Mechanism, pose: Pose, point: Size, motions: [Motion]) -> Track {
-  proved require every motion in motions { entry(motion.rates, motion.lead) > 0 }
+  proved require is_basis(motions, mechanism, pose)
+  claim result.is_held == stays_put(point, mechanism, pose)
   claim result.by_motion.size == motions.size
   claim every index, motion in motions {
     are_speeds_of(
@@ -63,12 +74,29 @@ pub fn track(mechanism: Mechanism, pose: Pose, point: Size, motions: [Motion]) -
 
   path = path_to(mechanism, point)
   var is_held = true, by_motion = List<Map<Direction, Speed>>()
-  for motion in motions {
+  for index, motion in motions {
+    invariant by_motion.size == index
+    invariant every done in 0..index {
+      are_speeds_of(
+        by_motion[done],
+        point,
+        as_trial(motions[done].rates),
+        motions[done].lead,
+        mechanism,
+        pose,
+      )
+    }
+
+    invariant is_held == every done in 0..index {
+      is_driven(motions[done], mechanism) or by_motion[done].is_empty()
+    }
+
     speeds = speeds_in(motion, mechanism, pose, point, path)
     if not mechanism.joints[motion.lead].is_motor and not speeds.is_empty() { is_held = false }
     by_motion.push(speeds)
   }
 
+  proof held_motions_decide(by_motion, point, path, motions, mechanism, pose)
   Track { is_held, by_motion }
 }
 

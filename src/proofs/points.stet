@@ -31,3 +31,109 @@ pub proof fn same_part(
     given.has_one_ratio(top, lead_rate * bottom, above, lead_rate * unit, square)
   }
 }
+
+// Joints connect the point to the ground, so it can't move unless one of them does.
+pub proof fn rests_with_joints(
+  state: State,
+  point: Int,
+  path: [Step],
+  mechanism: Mechanism,
+  pose: Pose,
+) {
+  require is_path_to(path, point, mechanism)
+  require state.is_real(mechanism, pose) and is_still(state.rates, mechanism.joints)
+  claim state.movement.of_point(point, mechanism, pose) == Velocity {}
+
+  (ground, link) = (mechanism.ground else 0, mechanism.points[point].link)
+  prove every direction in Direction.all {
+    part_of(state.movement.between(ground, link), direction) == 0
+  } by {
+    velocity.walk_adds_up(
+      path, ground, link, direction, state.movement, state.rates, mechanism, pose,
+    )
+    velocity.rest_adds_nothing(path, direction, state.rates, mechanism, pose)
+  }
+}
+
+proof fn no_speeds_means_still(
+  speeds: Map<Direction, Speed>,
+  point: Int,
+  motion: Motion,
+  movement: Movement,
+  mechanism: Mechanism,
+  pose: Pose,
+) {
+  require are_speeds_of(speeds, point, as_trial(motion.rates), motion.lead, mechanism, pose)
+  require movement.has_rates(as_trial(motion.rates), mechanism, pose)
+  claim speeds.is_empty() == (movement.of_point(point, mechanism, pose) == Velocity {})
+
+  found = movement.of_point(point, mechanism, pose)
+  prove every direction: Direction { speeds.has(direction) == (part_of(found, direction) != 0) }
+  prove every direction in Direction.all {
+    speeds.has(direction) == (part_of(found, direction) != 0)
+  }
+
+  if not speeds.is_empty() { prove speeds.has(speeds.keys()[0]) }
+}
+
+proof fn held_motions_decide(
+  by_motion: [Map<Direction, Speed>],
+  point: Int,
+  path: [Step],
+  motions: [Motion],
+  mechanism: Mechanism,
+  pose: Pose,
+) {
+  require is_basis(motions, mechanism, pose) and is_path_to(path, point, mechanism)
+  require by_motion.size == motions.size
+  require every index, motion in motions {
+    are_speeds_of(by_motion[index], point, as_trial(motion.rates), motion.lead, mechanism, pose)
+  }
+
+  claim stays_put(point, mechanism, pose) == every index, motion in motions {
+    is_driven(motion, mechanism) or by_motion[index].is_empty()
+  }
+
+  if stays_put(point, mechanism, pose) {
+    prove every index, motion in motions {
+      is_driven(motion, mechanism) or by_motion[index].is_empty()
+    } by {
+      prove every movement: Movement {
+        if not is_driven(motion, mechanism)
+            and movement.has_rates(as_trial(motion.rates), mechanism, pose) {
+          by_motion[index].is_empty()
+        }
+      } by {
+        prove State { rates: as_trial(motion.rates), movement }.is_real(mechanism, pose)
+        no_speeds_means_still(by_motion[index], point, motion, movement, mechanism, pose)
+      }
+    }
+  } else if every index, motion in motions {
+    is_driven(motion, mechanism) or by_motion[index].is_empty()
+  } {
+    prove every state: State {
+      if state.is_real(mechanism, pose) and holds_motors(state.rates, mechanism.joints) {
+        state.movement.of_point(point, mechanism, pose) == Velocity {}
+      }
+    } by {
+      prove every direction in Direction.all {
+        part_of(state.movement.of_point(point, mechanism, pose), direction) == 0
+      } by {
+        gauge = Gauge.point_part(point, direction)
+        prove every still: State {
+          if still.is_real(mechanism, pose) and is_still(still.rates, mechanism.joints) {
+            gauge.read(still, mechanism, pose) == 0
+          }
+        } by {
+          rests_with_joints(still, point, path, mechanism, pose)
+        }
+
+        prove every index, motion in motions {
+          is_driven(motion, mechanism) or gauge.is_zero_in(motion, mechanism, pose)
+        }
+
+        gauge.motions_decide(state, motions, motions.size, mechanism, pose)
+      }
+    }
+  }
+}

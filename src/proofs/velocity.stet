@@ -142,7 +142,7 @@ proof fn hinge_keeps_point(
 }
 
 // A joint allows its links just those velocities that differ by a multiple of its own.
-proof fn joint_by_direction(
+pub proof fn joint_by_direction(
   kind: Kind,
   pose: Pose,
   joint: Int,
@@ -408,5 +408,20 @@ pub proof fn parts_are_vectors(parts: [Fraction], velocity: Velocity, pose: Pose
 
   prove every direction in Direction.all {
     parts[Int(direction)].is_ratio(part_of(velocity, direction), units(pose, direction))
+  }
+}
+
+pub proof fn rest_adds_nothing(
+  steps: [Step],
+  direction: Direction,
+  rates: Trial,
+  mechanism: Mechanism,
+  pose: Pose,
+) {
+  require freedoms.is_still(rates, mechanism.joints)
+  claim gains(rates, mechanism, pose, direction).along(steps) == 0
+
+  if steps.size > 0 {
+    rest_adds_nothing(steps[..steps.size - 1], direction, rates, mechanism, pose)
   }
 }
