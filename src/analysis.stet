@@ -5,7 +5,7 @@ part proofs/analysis
 import ./basis
 import ./elimination { Equation, Trial, as_trial, satisfies }
 import ./freedoms { Freedoms, Motion, closes_loops, holds_motors, is_still }
-import ./kinematics { axis_square, is_possible }
+import ./kinematics { Efforts, axis_square, is_possible }
 import ./loads { Balance }
 import ./loops { Loop }
 import ./mechanism { Mechanism, Pose }
@@ -71,6 +71,12 @@ spec fn Speeds.move_point(
     is_possible(rates, mechanism, pose)
       and @are_those_of(rates, pose)
       and points.are_speeds_of(speeds, point, rates, @lead, mechanism, pose)
+  }
+}
+
+spec fn are_speeds_of(speeds: [Speeds], motions: [Motion], pose: Pose) -> Bool {
+  speeds.size == motions.size and every index, motion in motions {
+    speeds[index].lead == motion.lead and speeds[index].are_those_of(as_trial(motion.rates), pose)
   }
 }
 
@@ -169,6 +175,26 @@ pub fn of(mechanism: Mechanism, closed_loops: [Loop], pose: Pose) -> Analysis {
   claim every point, track in result.tracks {
     track.by_motion.size == result.motions.size and every index, motion in result.motions {
       motion.move_point(point, track.by_motion[index], mechanism, pose)
+    }
+  }
+
+  // The loads are judged whenever one is written. They aren't balanced exactly when they have power
+  // while the motors are held, and then no efforts could balance them.
+  claim (result.balance is not none) == pose.sites.any(site => site.is_loaded)
+  claim if result.balance is some(balance) {
+    (balance is :not_balanced(_)) == loads.can_work_when_held(mechanism, pose)
+  }
+
+  claim if result.balance is some(:not_balanced(_)) {
+    every efforts: Efforts {
+      efforts.divisor <= 0 or not efforts.balance_loads(mechanism, pose)
+    }
+  }
+
+  // The efforts, or the powers, are exact at the motions' own speeds.
+  claim if result.balance is some(balance) {
+    any given: List<Motion> {
+      are_speeds_of(result.motions, given, pose) and balance.is_exact(given, mechanism, pose)
     }
   }
 

@@ -1,11 +1,11 @@
-// Why a point that's still in each independent motion is still in any motion that they make up.
-// Only claims use this.
+// Why a point's velocity, or a power, that's zero in each independent motion is zero in any motion
+// that they make up. Only claims use this.
 part proofs/basis
 
 import ./elimination { Trial, as_trial, entry }
 import ./freedoms { Motion, are_independent, holds_motors, is_still, stops_leads }
-import ./kinematics { Movement, State, Vector, Velocity, is_possible }
-import ./mechanism { Mechanism, Pose }
+import ./kinematics { Efforts, Loading, Movement, State, Vector, Velocity, is_possible }
+import ./mechanism { Joint, Mechanism, Pose }
 import ./velocity { Direction, part_of }
 
 pub spec fn is_driven(motion: Motion, mechanism: Mechanism) -> Bool {
@@ -29,12 +29,13 @@ pub spec fn is_basis(motions: [Motion], mechanism: Mechanism, pose: Pose) -> Boo
 }
 
 // A quantity that adds up when motions do.
-pub spec type Gauge = point_part(Int, Direction)
+pub spec type Gauge = point_part(Int, Direction) | net_power(Efforts)
 
 pub spec fn Gauge.read(self, state: State, mechanism: Mechanism, pose: Pose) -> Int {
   match self {
     :point_part(point, direction) =>
       part_of(state.movement.of_point(point, mechanism, pose), direction)
+    :net_power(efforts) => efforts.net_power(state, mechanism, pose)
   }
 }
 

@@ -38,6 +38,7 @@ pub fn Fraction.is_zero(self) -> Bool { @numerator.is_zero() }
 
 pub fn Fraction.neg(self) -> Fraction {
   claim result.is_ratio(-@numerator.value(), @denominator.value())
+  claim result.numerator.value() == -@numerator.value() and result.denominator == @denominator
 
   Fraction { numerator: @numerator.neg(), denominator: @denominator }
 }

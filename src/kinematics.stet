@@ -7,7 +7,7 @@ part proofs/kinematics
 
 import ./elimination { Trial }
 import ./fraction { Fraction }
-import ./mechanism { Kind, Mechanism, Pose, Triple }
+import ./mechanism { Joint, Kind, Mechanism, Pose, Triple }
 import ./speed { square_of_length }
 
 pub spec data Vector { x: Int = 0, y: Int = 0, z: Int = 0 }
@@ -173,4 +173,47 @@ pub spec fn Movement.of_point(self, point: Int, mechanism: Mechanism, pose: Pose
   ground = mechanism.ground else return Velocity {}
   link = @between(ground, declared.link)
   Velocity { spin: link.spin, drift: link.at(loading(pose, point).position) }
+}
+
+// The power of the loads at the first `count` points, times the square of the scale.
+pub spec fn Movement.power_of_first(self, count: Int, mechanism: Mechanism, pose: Pose) -> Int {
+  decreases count
+
+  if count <= 0 { return 0 }
+  @power_of_first(count - 1, mechanism, pose)
+    + loading(pose, count - 1).power(@of_point(count - 1, mechanism, pose), scale(pose))
+}
+
+pub spec fn Loading.power(self, point: Velocity, unit: Int) -> Int {
+  @force.dot(point.drift) + unit * @torque.dot(point.spin)
+}
+
+pub spec fn Movement.load_power(self, mechanism: Mechanism, pose: Pose) -> Int {
+  @power_of_first(pose.sites.size, mechanism, pose)
+}
+
+// What the motors might do. Each one's effort is its number, divided by the divisor and by the
+// length of its axis. So its power is its number times its rate, over the divisor.
+pub spec data Efforts { by_joint: Trial, divisor: Int }
+
+// The power of the motors among the first `count` joints, times the divisor.
+pub spec fn Efforts.power(self, rates: Trial, joints: [Joint], count: Int) -> Int {
+  decreases count
+
+  if count <= 0 or count > joints.size { return 0 }
+  own = if joints[count - 1].is_motor { @by_joint.at(count - 1) * rates.at(count - 1) } else { 0 }
+  @power(rates, joints, count - 1) + own
+}
+
+// The motors' power plus the loads', times the divisor and the square of the scale.
+pub spec fn Efforts.net_power(self, state: State, mechanism: Mechanism, pose: Pose) -> Int {
+  @power(state.rates, mechanism.joints, mechanism.joints.size) * (scale(pose) * scale(pose))
+    + state.movement.load_power(mechanism, pose) * @divisor
+}
+
+// The motors' power and the loads' add to exactly zero in every possible motion.
+pub spec fn Efforts.balance_loads(self, mechanism: Mechanism, pose: Pose) -> Bool {
+  every state: State {
+    if state.is_real(mechanism, pose) { @net_power(state, mechanism, pose) == 0 }
+  }
 }

@@ -1,13 +1,18 @@
 // Works out what the motors have to do to balance a pose's loads. In any motion, their power and
 // the loads' have to add up to zero.
+part proofs/loads
+
 import big { Integer }
-import ./elimination { entry }
+import ./basis { Gauge, is_basis, is_driven }
+import ./elimination { Trial, as_trial, entry }
 import ./fraction { Fraction }
-import ./freedoms { Motion }
+import ./freedoms { Motion, holds_motors, is_still }
+import ./kinematics { Efforts, Movement, State, Vector, Velocity, axis_square, scale }
 import ./loops { Step }
-import ./mechanism { Mechanism, Pose }
-import ./points
+import ./mechanism { Joint, Mechanism, Pose }
+import ./points { is_part }
 import ./speed { Speed }
+import ./velocity
 
 // Each value is for the motion at that index, when the speed of its lead is 1.
 pub type Balance =
@@ -16,37 +21,226 @@ pub type Balance =
   // The loads' power in each held motion where it isn't zero.
   | not_balanced(powers: Map<Size, Speed>)
 
-pub fn balance(mechanism: Mechanism, pose: Pose, motions: [Motion]) -> Balance {
-  proved require every motion in motions { entry(motion.rates, motion.lead) > 0 }
+// The loads have power in some motion that leaves the motors still.
+pub spec fn can_work_when_held(mechanism: Mechanism, pose: Pose) -> Bool {
+  any state: State {
+    state.is_real(mechanism, pose)
+      and holds_motors(state.rates, mechanism.joints)
+      and state.movement.load_power(mechanism, pose) != 0
+  }
+}
 
-  paths = List.filled_by(mechanism.points.size, point => points.path_to(mechanism, point))
-  var efforts = Map<Size, Speed>(), powers = Map<Size, Speed>()
-  for index, motion in motions {
-    power = power_at(mechanism, pose, paths, motion.rates)
-    (lead_rate, lead_axis) = (motion.rates[motion.lead], pose.placements[motion.lead].axis)
-    if mechanism.joints[motion.lead].is_motor {
-      efforts[index] = speed.per_lead(power.neg(), lead_rate, lead_axis)
-    } else if not power.is_zero() {
-      powers[index] = speed.per_lead(power, lead_rate, lead_axis)
+// The efforts, each times its motor's speed in this motion, add up to the sum.
+spec fn add_up_to(
+  sum: Speed,
+  efforts: Efforts,
+  motion: Motion,
+  mechanism: Mechanism,
+  pose: Pose,
+) -> Bool {
+  sum.is_ratio(
+    efforts.power(as_trial(motion.rates), mechanism.joints, mechanism.joints.size),
+    1,
+    entry(motion.rates, motion.lead) * efforts.divisor,
+    axis_square(pose, motion.lead),
+  )
+}
+
+// There's a sum for each motion that a motor leads. Efforts balance the loads just when they add up
+// to all of those, however they're shared among motors that keep in step.
+spec fn are_efforts_of(
+  sums: Map<Size, Speed>,
+  motions: [Motion],
+  mechanism: Mechanism,
+  pose: Pose,
+) -> Bool {
+  (every index, motion in motions { sums.has(index) == is_driven(motion, mechanism) })
+    and every efforts: Efforts {
+      if efforts.divisor > 0 {
+        efforts.balance_loads(mechanism, pose) == every index, motion in motions {
+          if sums.get(index) is some(sum) { add_up_to(sum, efforts, motion, mechanism, pose) }
+        }
+      }
+    }
+}
+
+// However the links make this motion, the value is the loads' power, and is left out just if that's
+// zero.
+spec fn is_power_in(value: Speed?, motion: Motion, mechanism: Mechanism, pose: Pose) -> Bool {
+  every movement: Movement {
+    if movement.has_rates(as_trial(motion.rates), mechanism, pose) {
+      is_part(
+        value,
+        movement.load_power(mechanism, pose),
+        entry(motion.rates, motion.lead) * (scale(pose) * scale(pose)),
+        axis_square(pose, motion.lead),
+      )
+    }
+  }
+}
+
+spec fn are_powers_of(
+  powers: Map<Size, Speed>,
+  motions: [Motion],
+  mechanism: Mechanism,
+  pose: Pose,
+) -> Bool {
+  (every index, _ in powers {
+    index < motions.size and not is_driven(motions[index], mechanism)
+  })
+    and every index, motion in motions {
+      is_driven(motion, mechanism) or is_power_in(powers.get(index), motion, mechanism, pose)
+    }
+}
+
+pub spec fn Balance.is_exact(self, motions: [Motion], mechanism: Mechanism, pose: Pose) -> Bool {
+  opaque
+
+  match self {
+    :balanced(efforts) => are_efforts_of(efforts, motions, mechanism, pose)
+    :not_balanced(powers) => are_powers_of(powers, motions, mechanism, pose)
+  }
+}
+
+pub fn balance(mechanism: Mechanism, pose: Pose, motions: [Motion]) -> Balance {
+  proved require is_basis(motions, mechanism, pose)
+  claim result.is_exact(motions, mechanism, pose)
+  claim (result is :not_balanced(_)) == can_work_when_held(mechanism, pose)
+
+  // It never gives up on loads that the motors could bear.
+  claim if result is :not_balanced(_) {
+    every efforts: Efforts {
+      efforts.divisor <= 0 or not efforts.balance_loads(mechanism, pose)
     }
   }
 
-  if powers.is_empty() { :balanced(efforts) } else { :not_balanced(powers) }
+  paths = List.filled_by(mechanism.points.size, point => points.path_to(mechanism, point))
+  totals = motions.map(motion => power_at(mechanism, pose, paths, motion.rates))
+  var efforts = Map<Size, Speed>(), powers = Map<Size, Speed>()
+  for index, motion in motions {
+    invariant are_recorded(efforts, powers, totals, index, motions, mechanism, pose)
+
+    (lead_rate, lead_axis) = (motion.rates[motion.lead], pose.placements[motion.lead].axis)
+    if mechanism.joints[motion.lead].is_motor {
+      efforts[index] = speed.per_lead(totals[index].neg(), lead_rate, lead_axis)
+    } else if not totals[index].is_zero() {
+      powers[index] = speed.per_lead(totals[index], lead_rate, lead_axis)
+    }
+  }
+
+  proof powers_are_exact(efforts, powers, totals, motions, mechanism, pose)
+  if not powers.is_empty() {
+    proof held_power_is_real(powers, motions, mechanism, pose)
+    proof no_efforts_help(mechanism, pose)
+    return :not_balanced(powers)
+  }
+
+  proof no_held_power(paths, motions, mechanism, pose)
+  proof efforts_are_exact(efforts, powers, totals, paths, motions, mechanism, pose)
+  :balanced(efforts)
 }
 
 // The total power of the loads, at these rates.
 fn power_at(mechanism: Mechanism, pose: Pose, paths: [List<Step>], rates: [Integer]) -> Fraction {
-  proved require every point, path in paths { points.is_path_to(path, point, mechanism) }
+  proved require are_paths_of(paths, mechanism)
+  claim is_total(result, pose.sites.size, as_trial(rates), mechanism, pose)
 
   var total = Fraction.zero()
-  for point, site in pose.sites {
+  for point in 0..pose.sites.size {
+    invariant is_total(total, point, as_trial(rates), mechanism, pose)
+
     parts = points.velocity_of(mechanism, pose, point, paths[point], rates)
-    total = total.add(dot(site.torque, parts[..3])).add(dot(site.force, parts[3..]))
+    power = power_of(pose, point, parts)
+    sum = total.add(power)
+    prove every movement: Movement {
+      if movement.has_rates(as_trial(rates), mechanism, pose) {
+        sum.is_ratio(movement.power_of_first(point + 1, mechanism, pose), scale(pose) * scale(pose))
+      }
+    } by {
+      own = kinematics.loading(pose, point)
+        .power(movement.of_point(point, mechanism, pose), scale(pose))
+      fraction.sum_is_ratio(
+        sum,
+        total,
+        power,
+        movement.power_of_first(point, mechanism, pose),
+        own,
+        scale(pose) * scale(pose),
+      )
+    }
+
+    total = sum
   }
 
   total
 }
 
+// The power of the force and the torque at one point, which has this velocity.
+fn power_of(pose: Pose, point: Size, parts: [Fraction]) -> Fraction {
+  claim every given: Velocity {
+    if velocity.are_parts_of(parts, given, pose) {
+      result.is_ratio(
+        kinematics.loading(pose, point).power(given, scale(pose)),
+        scale(pose) * scale(pose),
+      )
+    }
+  }
+
+  site = pose.sites[point]
+  (pushing, turning) = (dot(site.force, parts[3..]), dot(site.torque, parts[..3]))
+  power = pushing.add(turning)
+  spec (load, unit) = (kinematics.loading(pose, point), scale(pose))
+  prove every given: Velocity {
+    if velocity.are_parts_of(parts, given, pose) {
+      power.is_ratio(load.power(given, unit), unit * unit)
+    }
+  } by {
+    velocity.parts_are_vectors(parts, given, pose)
+    prove Pair { one: load.force, one_unit: unit, other: given.drift, other_unit: unit }.stands_for(
+      site.force,
+      parts[3..],
+    )
+    prove Pair { one: load.torque, one_unit: unit, other: given.spin, other_unit: 1 }.stands_for(
+      site.torque,
+      parts[..3],
+    )
+    prove turning.is_ratio(load.torque.dot(given.spin), unit)
+    fraction.ratio_scales(turning, load.torque.dot(given.spin), unit, unit)
+    fraction.sum_is_ratio(
+      power,
+      pushing,
+      turning,
+      load.force.dot(given.drift),
+      unit * load.torque.dot(given.spin),
+      unit * unit,
+    )
+  }
+
+  power
+}
+
 fn dot(one: [Fraction], other: [Fraction]) -> Fraction {
-  one[0].mul(other[0]).add(one[1].mul(other[1])).add(one[2].mul(other[2]))
+  claim every pair: Pair {
+    if pair.stands_for(one, other) {
+      result.is_ratio(pair.one.dot(pair.other), pair.one_unit * pair.other_unit)
+    }
+  }
+
+  (x, y, z) = (one[0].mul(other[0]), one[1].mul(other[1]), one[2].mul(other[2]))
+  first_two = x.add(y)
+  sum = first_two.add(z)
+  prove every pair: Pair {
+    if pair.stands_for(one, other) {
+      sum.is_ratio(pair.one.dot(pair.other), pair.one_unit * pair.other_unit)
+    }
+  } by {
+    (a, b, unit) = (pair.one, pair.other, pair.one_unit * pair.other_unit)
+    fraction.product_is_ratio(x, one[0], other[0], a.x, pair.one_unit, b.x, pair.other_unit)
+    fraction.product_is_ratio(y, one[1], other[1], a.y, pair.one_unit, b.y, pair.other_unit)
+    fraction.product_is_ratio(z, one[2], other[2], a.z, pair.one_unit, b.z, pair.other_unit)
+    fraction.sum_is_ratio(first_two, x, y, a.x * b.x, a.y * b.y, unit)
+    fraction.sum_is_ratio(sum, first_two, z, a.x * b.x + a.y * b.y, a.z * b.z, unit)
+  }
+
+  sum
 }

@@ -167,6 +167,64 @@ proof fn Mix.keeps_point(
   }
 }
 
+proof fn Mix.keeps_power(self, load: Loading, one: Velocity, other: Velocity, unit: Int) {
+  claim load.power(@velocities(one, other), unit)
+    == @of(load.power(one, unit), load.power(other, unit))
+}
+
+proof fn Mix.keeps_load_power(
+  self,
+  count: Int,
+  one: State,
+  other: State,
+  mechanism: Mechanism,
+  pose: Pose,
+) {
+  require one.movement.by_link.size == mechanism.links.size
+  require other.movement.by_link.size == mechanism.links.size
+  claim @states(one, other, mechanism).movement.power_of_first(count, mechanism, pose) == @of(
+    one.movement.power_of_first(count, mechanism, pose),
+    other.movement.power_of_first(count, mechanism, pose),
+  )
+  decreases count
+
+  if count > 0 {
+    point = count - 1
+    @keeps_load_power(point, one, other, mechanism, pose)
+    @keeps_point(point, one, other, mechanism, pose)
+    @keeps_power(
+      kinematics.loading(pose, point),
+      one.movement.of_point(point, mechanism, pose),
+      other.movement.of_point(point, mechanism, pose),
+      kinematics.scale(pose),
+    )
+  }
+}
+
+proof fn Mix.keeps_motor_power(
+  self,
+  efforts: Efforts,
+  count: Int,
+  one: Trial,
+  other: Trial,
+  sum: Trial,
+  joints: [Joint],
+) {
+  require every joint in 0..joints.size { sum.at(joint) == @of(one.at(joint), other.at(joint)) }
+  claim efforts.power(sum, joints, count)
+    == @of(efforts.power(one, joints, count), efforts.power(other, joints, count))
+  decreases count
+
+  if count > 0 {
+    @keeps_motor_power(efforts, count - 1, one, other, sum, joints)
+  }
+}
+
+proof fn Mix.keeps_sums(self, a: Int, b: Int, c: Int, d: Int, first: Int, second: Int) {
+  claim @of(a, c) * first + @of(b, d) * second
+    == @of(a * first + b * second, c * first + d * second)
+}
+
 proof fn Gauge.is_linear(
   self,
   mix: Mix,
@@ -186,6 +244,19 @@ proof fn Gauge.is_linear(
         one.movement.of_point(point, mechanism, pose),
         other.movement.of_point(point, mechanism, pose),
         direction,
+      )
+    }
+    :net_power(efforts) => {
+      (joints, sum) = (mechanism.joints, mix.states(one, other, mechanism))
+      mix.keeps_load_power(pose.sites.size, one, other, mechanism, pose)
+      mix.keeps_motor_power(efforts, joints.size, one.rates, other.rates, sum.rates, joints)
+      mix.keeps_sums(
+        efforts.power(one.rates, joints, joints.size),
+        one.movement.load_power(mechanism, pose),
+        efforts.power(other.rates, joints, joints.size),
+        other.movement.load_power(mechanism, pose),
+        kinematics.scale(pose) * kinematics.scale(pose),
+        efforts.divisor,
       )
     }
   }

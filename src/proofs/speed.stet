@@ -87,7 +87,7 @@ proof fn scale_squares(left: Int, right: Int, a: Int, b: Int, c: Int, d: Int) {
   zero_together(gap, b * b, other_gap, right)
 }
 
-proof fn zero_together(one: Int, one_factor: Int, other: Int, other_factor: Int) {
+pub proof fn zero_together(one: Int, one_factor: Int, other: Int, other_factor: Int) {
   require one_factor > 0 and other_factor > 0 and one * one_factor == other * other_factor
   claim (one == 0) == (other == 0)
 }
