@@ -110,7 +110,9 @@ With those lines added to the description above, the pose's report ends:
 ## Speed
 A scissor lift of 1,000 joints takes about 0.1 s and 100 MB, and memory grows with the square of the
 number of joints. Tangled loops make the exact numbers long: 1,000 skew hinges that were placed at
-random, in 165 loops, took 25 s.
+random, in 165 loops, took 25 s. A loaded point on each of the lift's 668 bars makes it take 0.7 s. The
+report grows with the points times the motions: a chain of 1,000 hinges with a point on every link
+prints 165 MB, in 15 s and 1.2 GB.
 
 ## What's proved
 src/kinematics.stet defines a possible motion, with no mention of loops: every link has a rigid
@@ -123,36 +125,48 @@ for any mechanism and pose (`of` in src/analysis.stet):
   So no freedom is counted twice or missed.
 - A loop's equation is found redundant exactly when it follows from those before it. None is named
   twice, and no loop is a repeat or a sum of others, so none is counted that isn't there.
+- A point's turns and shifts are exactly those that it has in each motion, as seen from the ground.
+  It's called held exactly when it can't move or turn while the motors are held.
+- Loads are called not balanced exactly when they have power in a motion that leaves the motors
+  still. Then no efforts could balance them, and the power in each held motion is exact.
+- Otherwise, efforts that add up to the sums that were found make the motors' power and the loads'
+  add to exactly zero in every possible motion, and no other efforts do.
 
 Those rest on proofs that each loop is closed, that the loops' equations allow just the possible
 motions, and that the arithmetic on fractions and the elimination are exact. On either side of them:
 - A number that's accepted has exactly the value that was written, and an accepted pose has as many
-  placements as there are joints.
+  placements as there are joints and points.
 - Each pose's part of the report depends on the mechanism and that pose alone. It opens with that
   pose's verdict, and says that it promises nothing beyond the pose. Then each of its motions
-  follows, with a line for every joint that moves, which has that joint's name and exact speed.
+  follows, with a line for every joint that moves, which has that joint's name and exact speed. It ends
+  with each point's name and verdict and then the loads' verdict, and has neither part if there's
+  no point or load.
 - Apart from help, the command prints only the report on the input that it read. A refused
   description gets none, and a description's exit code is 0 only if all its report was written.
 
 The proofs cover the runs that finish, and don't show that a run does. They count lengths and rates
-in whole numbers of any size, which a rational motion can always be scaled to. They take the claims
-of Stet's own libraries as given.
+in whole numbers of any size, which a rational motion can always be scaled to, and try the efforts
+that are a fraction over the length of their joint's axis. They take the claims of Stet's own
+libraries as given.
 
 ## What's checked as it runs
 The program would stop if one of these failed: that a common factor leaves no remainder, that an
-index is in range, and that a joint's two links differ and are in the list of links.
+index is in range, that a joint's two links differ and are in the list of links, and that each point
+has a ground and joints that lead to it.
 
 ## What's only tested
 - **Reading:** which descriptions are accepted, which mistake is reported, and that each name, motor,
-  position and axis goes to the right link or joint. That includes refusing a loose link, and that no
-  line or pose is skipped.
+  position, axis, force and torque goes to the right link, joint or point. That includes refusing a
+  loose link, that no line or pose is skipped, and that no word is newly reserved.
 - **The rest of the report's words:** the overview, the sentence under the verdict, each motion's
   heading, the figures after "about", the formulas under "Speeds relative to the motors", and the
-  printing of the held motions and of the redundant constraints.
+  printing of the held motions and of the redundant constraints. So are the lines under each point
+  and under "Loads": that each value is printed by the right name, and which motors are in a sum or
+  need no effort.
 - **The choices that NOTES.md lists:** which loops are used and in what order, which joints lead the
   motions, and how far a square root is simplified. So is that fractions are in lowest terms.
 
 The tests check every line of the report for generated mechanisms, against a separate model. That
 follows each link's velocity, and only uses the printed loops to name their redundant equations. They
 also try known linkages, pairs of mistakes, damaged input, mixed line endings, accented names, 1,000
-joints and numbers of 20,000 digits.
+joints, 668 loaded points and numbers of 20,000 digits.

@@ -51,6 +51,13 @@ fn pose_section(mechanism: Mechanism, closed_loops: [Loop], pose: Pose) -> Text 
     )
   }
 
+  // It ends with what the analysis gave for the points and then the loads.
+  claim if analysis.of(mechanism, closed_loops, pose) returns given {
+    result.ends_with(
+      point_tracks(mechanism, given.tracks).bytes + load_balance(mechanism.joints, given).bytes
+    )
+  }
+
   joints = mechanism.joints
   found = analysis.of(mechanism, closed_loops, pose)
   "\n{verdict(pose.name, found.verdict)}"
@@ -181,6 +188,16 @@ fn redundant_constraints(by_loop: [List<Direction>]) -> Text {
 }
 
 fn point_tracks(mechanism: Mechanism, tracks: [Track]) -> Text {
+  // Each point's track is printed once, under its own name.
+  claim if tracks.is_empty() {
+    result.is_empty()
+  } else {
+    result.ends_with(
+      range_list(0, tracks.size)
+        .flat_map(index => track_lines(mechanism.points[index].name, tracks[index]).bytes)
+    )
+  }
+
   if tracks.is_empty() { return "" }
   ground = mechanism.ground else panic("a mechanism with points has a ground")
   var text = "\n  Points, as seen from {mechanism.links[ground]}:\n"
@@ -189,6 +206,10 @@ fn point_tracks(mechanism: Mechanism, tracks: [Track]) -> Text {
 }
 
 fn track_lines(name: Str, track: Track) -> Text {
+  claim result.starts_with(
+    if track.is_held { "    {name}: held\n" } else { "    {name}: NOT HELD\n" }
+  )
+
   var text = "    {name}: {if track.is_held { "held" } else { "NOT HELD" }}\n"
   for index, speeds in track.by_motion {
     for direction, value in speeds {
@@ -200,6 +221,18 @@ fn track_lines(name: Str, track: Track) -> Text {
 }
 
 fn load_balance(joints: [Joint], found: Analysis) -> Text {
+  claim match found.balance {
+    none => result.is_empty()
+    some(:not_balanced(_)) => result.starts_with("\n  Loads: NOT BALANCED\n")
+    some(:balanced(_)) => result.starts_with(
+      if found.verdict == :not_controlled {
+        "\n  Loads: balanced, but the pose isn't controlled\n"
+      } else {
+        "\n  Loads: balanced\n"
+      }
+    )
+  }
+
   balance = found.balance else return ""
   match balance {
     :balanced(efforts) => {
