@@ -76,7 +76,8 @@ pub proof fn Gauge.motions_decide(
   decreases count
 
   if count == 0 {
-    prove is_possible(state.rates, mechanism, pose) and stops_leads(state.rates, motions)
+    // Every lead is stopped, so every joint is.
+    prove is_still(state.rates, mechanism.joints)
   } else if state.rates.at(motions[count - 1].lead) == 0 {
     @motions_decide(state, motions, count - 1, mechanism, pose)
   } else {
@@ -95,14 +96,10 @@ pub proof fn Gauge.motions_decide(
         rest.rates.at(motion.lead) == 0
           or (index < count - 1 and @is_zero_in(motion, mechanism, pose))
       } by {
-        prove rest.rates.at(motion.lead)
-          == mix.of(state.rates.at(motion.lead), other.rates.at(motion.lead))
         prove index == count - 1 or other.rates.at(motion.lead) == 0
       }
 
       @motions_decide(rest, motions, count - 1, mechanism, pose)
-      prove @read(other, mechanism, pose) == 0
-      prove mix.one > 0 and mix.one * @read(state, mechanism, pose) == 0
     }
   }
 }

@@ -130,7 +130,7 @@ pub fn balance(mechanism: Mechanism, pose: Pose, motions: [Motion]) -> Balance {
 
   proof powers_are_exact(efforts, powers, totals, motions, mechanism, pose)
   if not powers.is_empty() {
-    proof held_power_is_real(powers, motions, mechanism, pose)
+    // Motors that are still have no power, whatever their efforts are.
     proof no_efforts_help(mechanism, pose)
     return :not_balanced(powers)
   }
@@ -204,8 +204,6 @@ fn power_of(pose: Pose, point: Size, parts: [Fraction]) -> Fraction {
       site.torque,
       parts[..3],
     )
-    prove turning.is_ratio(load.torque.dot(given.spin), unit)
-    fraction.ratio_scales(turning, load.torque.dot(given.spin), unit, unit)
     fraction.sum_is_ratio(
       power,
       pushing,

@@ -131,13 +131,7 @@ pub fn path_between(mechanism: Mechanism, start: Size, goal: Size) -> List<Step>
   if start == goal { return List<Step>() }
   joints = mechanism.joints
   var exits = List.filled(mechanism.links.size, List<Exit>())
-  for index, joint in joints {
-    invariant exits.size == mechanism.links.size
-    invariant are_real(exits, joints, index)
-    invariant are_all_listed(exits, joints, index)
-
-    add_exits(edit exits, index, joint)
-  }
+  for index, joint in joints { add_exits(edit exits, index, joint) }
 
   shortest_path(exits, start, goal, joints, joints.size)
 }

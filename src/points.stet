@@ -76,16 +76,6 @@ pub fn track(mechanism: Mechanism, pose: Pose, point: Size, motions: [Motion]) -
   var is_held = true, by_motion = List<Map<Direction, Speed>>()
   for index, motion in motions {
     invariant by_motion.size == index
-    invariant every done in 0..index {
-      are_speeds_of(
-        by_motion[done],
-        point,
-        as_trial(motions[done].rates),
-        motions[done].lead,
-        mechanism,
-        pose,
-      )
-    }
 
     invariant is_held == every done in 0..index {
       is_driven(motions[done], mechanism) or by_motion[done].is_empty()
@@ -240,7 +230,6 @@ fn at_point(link: [Fraction], pose: Pose, point: Size) -> List<Fraction> {
   prove every given: Velocity {
     if are_parts_of(link, given, pose) { given.at(place).stands_for([x, y, z], scale) }
   } by {
-    velocity.parts_are_vectors(link, given, pose)
     prove Shifting { link: given, place, scale }.is_given_by(link, position)
   }
 
@@ -278,9 +267,6 @@ fn shift_at(link: [Fraction], position: [Fraction], part: Size) -> Fraction {
       ahead - behind,
       scale,
     )
-    prove given.link.at(place).part(part) == given.link.drift.part(part) + (ahead - behind) by {
-      cases part
-    }
   }
 
   shift

@@ -157,12 +157,7 @@ proof fn Mix.keeps_point(
     (a, b) = (link_in(one, ground), link_in(one, declared.link))
     (c, d) = (link_in(other, ground), link_in(other, declared.link))
     prove ground < mechanism.links.size and declared.link < mechanism.links.size
-    prove first == b.minus(a) and second == d.minus(c)
-    prove @states(one, other, mechanism).movement.between(ground, declared.link)
-      == @velocities(b, d).minus(@velocities(a, c))
     @keeps_difference(a, b, c, d)
-    prove @states(one, other, mechanism).movement.between(ground, declared.link)
-      == @velocities(first, second)
     @keeps_place(first, second, kinematics.loading(pose, point).position)
   }
 }
@@ -220,11 +215,6 @@ proof fn Mix.keeps_motor_power(
   }
 }
 
-proof fn Mix.keeps_sums(self, a: Int, b: Int, c: Int, d: Int, first: Int, second: Int) {
-  claim @of(a, c) * first + @of(b, d) * second
-    == @of(a * first + b * second, c * first + d * second)
-}
-
 proof fn Gauge.is_linear(
   self,
   mix: Mix,
@@ -238,26 +228,11 @@ proof fn Gauge.is_linear(
     == mix.of(@read(one, mechanism, pose), @read(other, mechanism, pose))
 
   match self {
-    :point_part(point, direction) => {
-      mix.keeps_point(point, one, other, mechanism, pose)
-      mix.keeps_parts(
-        one.movement.of_point(point, mechanism, pose),
-        other.movement.of_point(point, mechanism, pose),
-        direction,
-      )
-    }
+    :point_part(point, _) => mix.keeps_point(point, one, other, mechanism, pose)
     :net_power(efforts) => {
       (joints, sum) = (mechanism.joints, mix.states(one, other, mechanism))
       mix.keeps_load_power(pose.sites.size, one, other, mechanism, pose)
       mix.keeps_motor_power(efforts, joints.size, one.rates, other.rates, sum.rates, joints)
-      mix.keeps_sums(
-        efforts.power(one.rates, joints, joints.size),
-        one.movement.load_power(mechanism, pose),
-        efforts.power(other.rates, joints, joints.size),
-        other.movement.load_power(mechanism, pose),
-        kinematics.scale(pose) * kinematics.scale(pose),
-        efforts.divisor,
-      )
     }
   }
 }

@@ -73,8 +73,3 @@ pub proof fn multiple_is_ratio(
   require multiple.is_ratio(number.numerator.value() * factor, number.denominator.value())
   claim multiple.is_ratio(above * factor, below)
 }
-
-pub proof fn ratio_scales(number: Fraction, above: Int, below: Int, factor: Int) {
-  require factor > 0 and number.is_ratio(above, below)
-  claim number.is_ratio(factor * above, factor * below)
-}

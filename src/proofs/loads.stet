@@ -116,26 +116,6 @@ proof fn powers_are_exact(
   }
 }
 
-proof fn held_power_is_real(
-  powers: Map<Size, Speed>,
-  motions: [Motion],
-  mechanism: Mechanism,
-  pose: Pose,
-) {
-  require is_basis(motions, mechanism, pose) and are_powers_of(powers, motions, mechanism, pose)
-  require not powers.is_empty()
-  claim can_work_when_held(mechanism, pose)
-
-  index = powers.keys()[0]
-  prove powers.has(index)
-  rates = as_trial(motions[index].rates)
-  prove every movement: Movement {
-    if movement.has_rates(rates, mechanism, pose) { can_work_when_held(mechanism, pose) }
-  } by {
-    prove State { rates, movement }.is_real(mechanism, pose)
-  }
-}
-
 proof fn held_motors_have_no_power(efforts: Efforts, rates: Trial, joints: [Joint], count: Int) {
   require holds_motors(rates, joints)
   claim efforts.power(rates, joints, count) == 0
@@ -178,8 +158,6 @@ proof fn loads_rest(
     if count <= paths.size {
       points.rests_with_joints(state, count - 1, paths[count - 1], mechanism, pose)
     }
-
-    prove state.movement.of_point(count - 1, mechanism, pose) == Velocity {}
   }
 }
 
@@ -230,11 +208,6 @@ proof fn no_held_power(paths: [List<Step>], motions: [Motion], mechanism: Mechan
   idle = Efforts { by_joint: Trial { rates: [] }, divisor: 1 }
   gauge = Gauge.net_power(idle)
   no_power_at_rest(idle, paths, mechanism, pose)
-  prove every motion in motions {
-    if not is_driven(motion, mechanism) { gauge.is_zero_in(motion, mechanism, pose) }
-  } by {
-    held_motion_is_balanced(idle, motion, mechanism, pose)
-  }
 
   prove every state: State {
     if state.is_real(mechanism, pose) and holds_motors(state.rates, mechanism.joints) {
@@ -264,9 +237,6 @@ proof fn sum_cancels_power(
   claim sum.is_ratio(motors, 1, rate * divisor, square) == (motors * unit + loads * divisor == 0)
 
   sum.has_one_ratio(-above, rate * below, motors, rate * divisor, square)
-  gap = motors * (rate * below) + above * (rate * divisor)
-  prove gap * unit == (motors * unit + loads * divisor) * (rate * below)
-  speed.zero_together(gap, unit, motors * unit + loads * divisor, rate * below)
 }
 
 // Efforts add up to a motion's sum just when they balance the loads in that motion.

@@ -66,14 +66,6 @@ proof fn no_speeds_means_still(
   require are_speeds_of(speeds, point, as_trial(motion.rates), motion.lead, mechanism, pose)
   require movement.has_rates(as_trial(motion.rates), mechanism, pose)
   claim speeds.is_empty() == (movement.of_point(point, mechanism, pose) == Velocity {})
-
-  found = movement.of_point(point, mechanism, pose)
-  prove every direction: Direction { speeds.has(direction) == (part_of(found, direction) != 0) }
-  prove every direction in Direction.all {
-    speeds.has(direction) == (part_of(found, direction) != 0)
-  }
-
-  if not speeds.is_empty() { prove speeds.has(speeds.keys()[0]) }
 }
 
 proof fn held_motions_decide(
@@ -126,10 +118,6 @@ proof fn held_motions_decide(
           }
         } by {
           rests_with_joints(still, point, path, mechanism, pose)
-        }
-
-        prove every index, motion in motions {
-          is_driven(motion, mechanism) or gauge.is_zero_in(motion, mechanism, pose)
         }
 
         gauge.motions_decide(state, motions, motions.size, mechanism, pose)

@@ -83,11 +83,10 @@ proof fn scale_squares(left: Int, right: Int, a: Int, b: Int, c: Int, d: Int) {
 
   gap = left * (d * d) - right * (c * c)
   other_gap = (a * d) * (a * d) - (c * b) * (c * b)
-  prove gap * (b * b) == other_gap * right
   zero_together(gap, b * b, other_gap, right)
 }
 
-pub proof fn zero_together(one: Int, one_factor: Int, other: Int, other_factor: Int) {
+proof fn zero_together(one: Int, one_factor: Int, other: Int, other_factor: Int) {
   require one_factor > 0 and other_factor > 0 and one * one_factor == other * other_factor
   claim (one == 0) == (other == 0)
 }
@@ -95,6 +94,4 @@ pub proof fn zero_together(one: Int, one_factor: Int, other: Int, other_factor: 
 proof fn squares_decide(one: Int, other: Int) {
   require (one > 0) == (other > 0) and (one < 0) == (other < 0) and one * one == other * other
   claim one == other
-
-  prove (one - other) * (one + other) == 0
 }

@@ -405,10 +405,6 @@ pub proof fn parts_are_vectors(parts: [Fraction], velocity: Velocity, pose: Pose
   require are_parts_of(parts, velocity, pose)
   claim velocity.spin.stands_for(parts[..3], 1)
   claim velocity.drift.stands_for(parts[3..], kinematics.scale(pose))
-
-  prove every direction in Direction.all {
-    parts[Int(direction)].is_ratio(part_of(velocity, direction), units(pose, direction))
-  }
 }
 
 pub proof fn rest_adds_nothing(
