@@ -1,9 +1,12 @@
 # Notes
 
 ## Open questions about the spec
-- **Under `Loads: NOT BALANCED`, does a held motion in which the loads have no power get a line?** It
-  doesn't. The ticket's "each of those motions" is read as those in which the power isn't zero, just
-  as a point's zeros are left out. Its cases have only one held motion, so they don't settle this.
+- **What if a latched joint moves in several independent motions, but is still in a combination of
+  them?** That combination is kept. The ticket's "the motions in which a latched joint moves are left
+  out" is read as being about all the possible motions, and the independent ones are chosen from
+  what remains. Only striking out the printed ones would break rules 2 and 4: a five-bar with one
+  joint latched would be called locked, though it moves as a four-bar. Where striking them out misses
+  nothing, as in all the ticket's cases, both readings give the same report.
 
 ## Rules that must always hold
 1. Every motion that's reported satisfies every loop equation exactly: it pulls no joint apart.
@@ -18,6 +21,9 @@
 9. A point is called held only if it can't move or turn while the motors are held.
 10. Points and loads only add to the end of a pose's report. A description without them is read and
     reported as if they didn't exist, even if it has names such as `ground`, `point` or `force`.
+11. A latched joint moves in no motion of its pose. In the rules above, a motion is possible only if
+    every latched joint is still.
+12. A pose with no latch is reported as if latches didn't exist, whatever other poses latch.
 
 ## Other rules
 - Links, joints, motors, the ground and points come before the first pose, and a name is declared
@@ -40,6 +46,7 @@
   a point that wanders in its link.
 - A pose that can't move at all is "controlled, but locked", and any loads on it are balanced.
 - A slider may be given an `at`, which makes no difference.
+- A joint that couldn't move anyway may be latched. It's named as latched, and nothing else changes.
 - Only the first mistake is reported, reading from the top, and then no pose is. Something that's
   missing, such as a joint for a loose link or a placement in a pose, is noticed where the
   declarations or that pose end. Its message gives the line of the link or of the pose's heading. A
@@ -48,6 +55,7 @@
 - Motions are led by motors where they can be, and otherwise by the joints that were declared first.
   If motors have to keep in step, the later ones are given in terms of the earlier.
 - A motor that keeps in step with several others is in the effort line of each of them.
+- Under `Loads: NOT BALANCED`, a held motion in which the loads have no power gets no line.
 - Loops are numbered in the order that their last joints were declared, and each takes the shortest
   way around by the joints before that one. That decides which equations are named as redundant, but
   not how many.
