@@ -26,8 +26,9 @@ pub data Mechanism {
 pub type Triple = List<Fraction> where it.size == 3
 pub type Axis = List<Integer> where it.size == 3 and it.any(part => not part.is_zero())
 
-// The position is any point on a hinge's axis. A slider's makes no difference.
-pub data Placement { position: Triple, axis: Axis }
+// The position is any point on a hinge's axis. A slider's makes no difference. A joint that's
+// latched can't move in this pose.
+pub data Placement { position: Triple, axis: Axis, is_latched: Bool }
 
 // Where a point is in one pose, and what acts on its link there. A force or a torque that wasn't
 // written is zero, and `is_loaded` says whether either was.

@@ -26,7 +26,7 @@ fn Line.check_characters(self) {
 }
 
 // `ground` and `point` aren't among these, since descriptions had them as names before they had
-// points.
+// points. Nor is `latched`.
 const keywords: List<Text> = ["links", "hinge", "slider", "motors", "pose"]
 
 pub fn read(bytes: [u8]) -> Description {
@@ -270,6 +270,10 @@ fn take_placed<T>(edit placed: Map<Text, T>, name: Str, heading: Line) -> T {
 }
 
 fn read_site(line: Line) -> Site {
+  if line.words[1..].has("latched") {
+    fail line.mistake("{line.words[0]} is a point, so it can't be latched")
+  }
+
   (has_force, has_torque) = match line.words {
     [_, "at", _, _, _] => (false, false)
     [_, "at", _, _, _, "force", _, _, _] => (true, false)
@@ -289,12 +293,15 @@ fn read_site(line: Line) -> Site {
 fn zeros() -> Triple { List.filled(3, Fraction.zero()) }
 
 fn read_placement(line: Line, kind: Kind) -> Placement {
-  match line.words {
+  is_latched = line.words is [_, .., "latched"]
+  words = if is_latched { line.words[..line.words.size - 1] } else { line.words[..] }
+  if words[1..].has("latched") { fail line.mistake("`latched` has to come once, and last") }
+  match words {
     [_, "at", _, _, _, "axis", _, _, _] => {
-      Placement { position: read_triple(line, 2), axis: read_axis(line, 6) }
+      Placement { position: read_triple(line, 2), axis: read_axis(line, 6), is_latched }
     }
     [_, "axis", _, _, _] if kind == :slider => {
-      Placement { position: zeros(), axis: read_axis(line, 2) }
+      Placement { position: zeros(), axis: read_axis(line, 2), is_latched }
     }
     else => fail line.mistake("expected `{line.words[0]} {expected_placement(kind)}`")
   }

@@ -358,7 +358,7 @@ test "every link, motor and placement is read, however they're ordered and group
     expect mechanism.links[joint.to] == "L{given.to}"
     for number, pose in poses {
       place = sample.joints[(index + number) % sample.joints.size]
-      Placement { position, axis } = pose.placements[index]
+      Placement { position, axis, .. } = pose.placements[index]
       common = place.axis[0].gcd(place.axis[1]).gcd(place.axis[2])
       expect "{axis}" == "{place.axis.map(part => part / common)}"
       if not given.is_hinge { continue }
@@ -462,4 +462,63 @@ test load_of {
 
 test "no word is reserved for points and loads" {
   expect is_name(each("ground", "point", "force", "torque"))
+}
+
+fn latches_of(shoulder: Str, reach: Str) -> List<Bool> {
+  description = read("{arm}pose p\nreach {reach}\nshoulder at 0 0 0 axis 0 0 1 {shoulder}")
+  description.poses[0].placements.map(placement => placement.is_latched)
+}
+
+test latches_of {
+  "", "axis 1 0 0"                         => [false, false]
+  "latched", "axis 1 0 0"                  => [true, false]
+  "# latched", "axis 1 0 0 latched # note" => [false, true]
+  "latched", "at 1 2 3 axis 1 0 0 latched" => [true, true]
+}
+
+// The line with `latched` put before each of its words but the first, and in place of each.
+fn with_stray_latch(line: Str) -> List<Text> {
+  words = line.words().map(word => copy word)
+  var versions = List<Text>()
+  for at in 1..words.size {
+    versions.push((words[..at] + ["latched"] + words[at..]).join(" "))
+    if at + 1 < words.size {
+      versions.push((words[..at] + ["latched"] + words[at + 1..]).join(" "))
+    }
+  }
+
+  versions
+}
+
+test "a joint's line has `latched` once, and last" {
+  line = each("reach axis 1 0 0", "reach at 1 2 3 axis 1 0 0") + each("", " latched")
+  for version in with_stray_latch(line) {
+    expect refusal_in_pose(version) == "7: `latched` has to come once, and last"
+  }
+}
+
+test "a latched joint still has to be placed" {
+  expect refusal_in_pose(
+    each("reach latched", "reach axis 1 0 latched", "reach axis 1 0 0 Latched")
+  ) == "7: expected `reach axis X Y Z`"
+  expect refusal_in_pose("reach axis 0 0 0 latched")
+    == "7: the axis is zero, so it has no direction"
+  expect refusal_in_pose("reach axis 1 0 0\nlatched") == "8: there's no joint latched"
+  expect refusal_after_arm("pose p\nshoulder axis 0 0 1 latched")
+    == "6: expected `shoulder at X Y Z axis X Y Z`"
+}
+
+test "a point can't be latched" {
+  line = "tip at 1 2 3{each("", " force 4 5 6")}{each("", " torque 7 8 9")}"
+  for version in with_stray_latch(line) + ["{line} latched"] {
+    expect refusal_of_site(version) == "10: tip is a point, so it can't be latched"
+  }
+}
+
+test "`latched` can be a name, and latches nothing as one" {
+  expect is_name("latched")
+  start = "links a b\nslider latched a b\npose latched\nlatched"
+  expect not read("{start} axis 1 0 0").poses[0].placements[0].is_latched
+  expect read("{start} axis 1 0 0 latched").poses[0].placements[0].is_latched
+  expect refusal(start + each("", " latched")) == "4: expected `latched axis X Y Z`"
 }

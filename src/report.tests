@@ -91,6 +91,40 @@ test "a door swings only if its hinges are in line" {
   expect section(door("0.001 0 2"), "Speeds") == ["lower = 0", "upper = 0"]
 }
 
+// Unlatched, it has two independent motions, and C moves in both.
+fn five_bar(motors: Str, latch: Str) -> Text {
+  report_on("""
+    links frame left left-arm right-arm right
+    hinge A frame left
+    hinge B left left-arm
+    hinge C left-arm right-arm
+    hinge D right-arm right
+    hinge E frame right
+    {motors}
+    pose p
+    A at 0 0 0 axis 0 0 1
+    B at 0 2 0 axis 0 0 1
+    C at 2 3 0 axis 0 0 1 {latch}
+    D at 4 2 0 axis 0 0 1
+    E at 4 0 0 axis 0 0 1
+    """)
+}
+
+test "a five-bar with a latched joint still moves, as a four-bar" {
+  expect section(five_bar("motors A E", ""), "Speeds")[2] == "C = 2*A - 2*E"
+  report = five_bar("motors A E", "latched")
+  expect report.contains("Pose p: controlled\n")
+  expect section(report, "Speeds")
+    == ["A is a motor", "B = -A", "C = 0", "D = A", "E = A  (a motor that has to keep in step)"]
+  expect five_bar("", "latched").contains("Pose p: NOT CONTROLLED\n")
+  expect section(five_bar("", "latched"), "Motions left") == ["Motion 1, which moves A, B, D, E"]
+}
+
+test "a latch makes no constraint redundant" {
+  expect section(five_bar("", each("", "latched")), "Redundant")
+    == ["Loop 1: turn x, turn y, shift z"]
+}
+
 // The tests below read the printed report back, and put what it says to the model.
 
 fn joint_index(name: Str) -> Int {

@@ -1,4 +1,5 @@
-// Writes the velocity equations of a closed loop, and adds up the velocities along a path.
+// Writes the velocity equations of closed loops and latches, and adds up the velocities along a
+// path.
 //
 // A joint's rate is its speed divided by the length of its axis, which keeps the equations
 // rational.
@@ -110,7 +111,7 @@ fn moment(pose: Pose, joint: Size, i: Size, j: Size) -> Fraction {
     kinematics.scale(pose),
   )
 
-  Placement { position, axis } = pose.placements[joint]
+  Placement { position, axis, .. } = pose.placements[joint]
   (first, second) = (position[i].times(axis[j]), position[j].times(axis[i]))
   difference = first.sub(second)
   proof {
@@ -295,6 +296,20 @@ pub spec fn are_equations_of(
   }
 }
 
+// Each of these says that one latched joint's rate is zero.
+fn latch_equations(mechanism: Mechanism, pose: Pose) -> List<Equation> {
+  var written = List<Equation>()
+  for joint in 0..mechanism.joints.size {
+    if not pose.placements[joint].is_latched { continue }
+    var equation = List.filled(mechanism.joints.size, integers.zero())
+    equation[joint] = integers.one()
+    written.push(equation)
+  }
+
+  written
+}
+
+// The latches' equations come last, so that they never make a loop's redundant.
 pub fn equations(mechanism: Mechanism, closed_loops: [Loop], pose: Pose) -> List<Equation> {
   proved require loops.are_loops_of(closed_loops, mechanism)
   claim are_equations_of(result, closed_loops, mechanism, pose)
@@ -306,6 +321,7 @@ pub fn equations(mechanism: Mechanism, closed_loops: [Loop], pose: Pose) -> List
 
   var written = List<Equation>()
   for steps in closed_loops { written.append(loop_equations(mechanism, pose, steps)) }
+  written.append(latch_equations(mechanism, pose))
 
   prove every rates: Trial {
     closes_loops(rates, written) == kinematics.is_possible(rates, mechanism, pose)
