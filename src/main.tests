@@ -53,7 +53,11 @@ test "a reader that goes away ends the tool with 141" with scenarios {
 
 // Changes one byte of a valid description, or cuts it short there.
 test "a damaged description is refused or analyzed, with no panic" (position: u16, new_byte: u8?) {
-  var input = each(copy four_bar, report_file("piston.txt").into_bytes())
+  var input = each(
+    copy four_bar,
+    report_file("piston.txt").into_bytes(),
+    report_file("stowed-arm.txt").into_bytes(),
+  )
   index = Int(position) % input.size
   if new_byte is some(byte) { input[index] = byte } else { input.truncate(index) }
   description = reader.read(input) catch _ { return }
@@ -95,7 +99,7 @@ test "a Bennett linkage moves only with its exact geometry" {
   ]
 }
 
-// Each NAME.txt is a description with points and loads, and NAME.out is its report.
+// Each NAME.txt is a description with points, loads or latches, and NAME.out is its report.
 const reports = embed "../test/reports/"
 
 fn report_file(name: Str) -> Text {
@@ -128,6 +132,40 @@ test "a mistake about a point stops the whole report" with scenarios {
 
   with_tool(() => {
     expect run_command("", input: arm + rest)
+      == CommandResult { exit_code: 1, stderr: "freedoms: {message}\n" }
+  })
+}
+
+test "reports on poses with latches" with scenarios {
+  name = each(
+    "latched-mast",
+    "parked-piston",
+    "latched-dead-center",
+    "stowed-arm",
+    "latched-flap",
+    "latched-as-a-name",
+  )
+  with_tool(() => {
+    expect run_command("", input: report_file("{name}.txt"))
+      == CommandResult { stdout: report_file("{name}.out") }
+  })
+}
+
+test "a misplaced `latched` stops the whole report" with scenarios {
+  door = "links wall door\nhinge pivot wall door\nground wall\npoint knob door\npose shut\n"
+  (rest, message) = each(
+    (
+      "  pivot at 0 0 0 axis 0 0 1\n  knob at 1 0 1 latched\n",
+      "line 7: knob is a point, so it can't be latched",
+    ),
+    (
+      "  pivot at 0 0 0 latched axis 0 0 1\n  knob at 1 0 1\n",
+      "line 6: `latched` has to come once, and last",
+    ),
+  )
+
+  with_tool(() => {
+    expect run_command("", input: door + rest)
       == CommandResult { exit_code: 1, stderr: "freedoms: {message}\n" }
   })
 }

@@ -44,10 +44,11 @@ fn listed(items: [Text]) -> Text {
 fn pose_section(mechanism: Mechanism, closed_loops: [Loop], pose: Pose) -> Text {
   proved require loops.are_loops_of(closed_loops, mechanism)
 
-  // It opens with the verdict and the motions that the analysis gave.
+  // It opens with the verdict that the analysis gave, the latches and then the motions.
   claim if analysis.of(mechanism, closed_loops, pose) returns given {
     result.starts_with(
-      "\n{verdict(pose.name, given.verdict)}\n{independent_motions(mechanism.joints, given.motions)}\n"
+      "\n{verdict(pose.name, given.verdict)}{latched_joints(mechanism.joints, pose)}".bytes
+        + "\n{independent_motions(mechanism.joints, given.motions)}\n".bytes
     )
   }
 
@@ -60,7 +61,7 @@ fn pose_section(mechanism: Mechanism, closed_loops: [Loop], pose: Pose) -> Text 
 
   joints = mechanism.joints
   found = analysis.of(mechanism, closed_loops, pose)
-  "\n{verdict(pose.name, found.verdict)}"
+  "\n{verdict(pose.name, found.verdict)}{latched_joints(joints, pose)}"
     + "\n{independent_motions(joints, found.motions)}"
     + "\n{joint_speeds(joints, found.motions)}"
     + "\n{held_motions(joints, found.motions)}"
@@ -87,6 +88,15 @@ fn verdict(name: Str, found: Verdict) -> Text {
   }
 
   "Pose {name}: {word}\n  {reason}\n  {caveat}\n"
+}
+
+fn latched_joints(joints: [Joint], pose: Pose) -> Text {
+  var names = List<Text>()
+  for index, placement in pose.placements {
+    if placement.is_latched { names.push(joints[index].name) }
+  }
+
+  if names.is_empty() { "" } else { "  Latched: {listed(names)}\n" }
 }
 
 fn independent_motions(joints: [Joint], motions: [Speeds]) -> Text {

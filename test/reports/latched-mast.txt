@@ -1,0 +1,29 @@
+links deck head front-shin front-thigh side-shin side-thigh
+hinge front-foot deck front-shin
+hinge front-knee front-shin front-thigh
+hinge front-hip front-thigh head
+hinge side-foot deck side-shin
+hinge side-knee side-shin side-thigh
+hinge side-hip side-thigh head
+motors front-foot
+ground deck
+point camera head
+point clip side-thigh
+pose deployed
+  front-foot at 1 0 0 axis 0 1 0
+  front-knee at 1 0 5 axis 0 1 0
+  front-hip at 1 0 10 axis 0 1 0
+  side-foot at 0 1 0 axis 1 0 0
+  side-knee at 0 1 5 axis 1 0 0 latched
+  side-hip at 0 1 10 axis 1 0 0
+  camera at 0 0 11 force 0 0 -50
+  clip at 0 1 5 force 0 -1 0
+pose released
+  front-foot at 1 0 0 axis 0 1 0
+  front-knee at 1 0 5 axis 0 1 0
+  front-hip at 1 0 10 axis 0 1 0
+  side-foot at 0 1 0 axis 1 0 0
+  side-knee at 0 1 5 axis 1 0 0
+  side-hip at 0 1 10 axis 1 0 0
+  camera at 0 0 11 force 0 0 -50
+  clip at 0 1 5 force 0 -1 0
