@@ -10,6 +10,7 @@ pub data SampleJoint {
   to: Int,
   sixths: List<Int>,  // the position, times 6
   axis: List<Int>,
+  is_latched: Bool = false,
 }
 
 // The position, the force and the torque are each times 6.
@@ -74,6 +75,14 @@ pub fn sample_with_loads(seed: u64) -> Sample {
   loaded
 }
 
+// Latches one joint, and sometimes more.
+pub fn Sample.with_latches(self, seed: u64) -> Sample {
+  var latched = self, rng = random.new(seed ^ 0x3333)
+  first = rng.below(@joints.size)
+  for index, edit joint in latched.joints { joint.is_latched = index == first or rng.chance(0.1) }
+  latched
+}
+
 fn sample_load(edit rng: random.Rng) -> List<Int> {
   List.filled_by(3, _ => if rng.chance(0.5) { 0 } else { rng.between(-20, 20) })
 }
@@ -103,7 +112,8 @@ pub fn Sample.description(self) -> Text {
     text += " link{joint.from} link{joint.to}"
     if joint.is_motor { text += "\nmotors J{index}" }
     position = in_sixths(joint.sixths)
-    pose += "J{index} at {position} axis {joint.axis.map(part => "{part}").join(" ")}\n"
+    pose += "J{index} at {position} axis {joint.axis.map(part => "{part}").join(" ")}"
+    pose += if joint.is_latched { " latched\n" } else { "\n" }
   }
 
   if @ground is some(link) { text += "\nground link{link}" }
@@ -161,6 +171,10 @@ pub fn Sample.load_power(self) -> Terms {
 // or link 0 if there's none.
 pub fn Sample.motion_count(self, extra: [Terms]) -> Int {
   var equations = copy extra
+  for index, joint in @joints {
+    if joint.is_latched { equations.push([(index, 1)]) }
+  }
+
   for part in 0..3 {
     equations.push([(@spin(@ground else 0, part), 1)])
     equations.push([(@drift(@ground else 0, part), 1)])

@@ -53,6 +53,13 @@ fn expected_verdict(sample: Sample) -> Text {
     + "  These results apply to this pose alone, with no promise about travel beyond it.\n"
 }
 
+fn expected_latches(sample: Sample) -> Text {
+  latched = List
+    .filled_by(sample.joints.size, joint => joint)
+    .filter(joint => sample.joints[joint].is_latched)
+  if latched.is_empty() { "" } else { "  Latched: {names(latched)}\n" }
+}
+
 // The motors, and then the other joints.
 fn Sample.joint_order(self) -> List<Int> {
   List.filled_by(@joints.size, joint => joint).sorted_by(joint => not @joints[joint].is_motor)
@@ -202,14 +209,13 @@ fn expected_redundant(sample: Sample, loops: [List<Int>]) -> Text {
   "  Redundant constraints: {6 * loops.size - needed.size}\n{lines}"
 }
 
-fn checked_report(seed: u64) -> Text {
-  sample = model.sample(seed)
+fn checked_report(sample: Sample) -> Text {
   text = report.of(reader.read(sample.description()))
   loops = printed_loops(sample, text)
   motions = printed_motions(sample, text)
   expected = [
     expected_overview(sample, loops),
-    expected_verdict(sample),
+    expected_verdict(sample) + expected_latches(sample),
     expected_motions(motions, text),
     expected_formulas(sample, motions),
     expected_held_motions(sample, motions),
@@ -220,11 +226,14 @@ fn checked_report(seed: u64) -> Text {
   text
 }
 
-test "every line of a report is the model's" (seed: u64) { _ = checked_report(seed) }
+test "every line of a report is the model's" (seed: u64) {
+  sample = model.sample(seed)
+  _ = checked_report(each(sample, sample.with_latches(seed)))
+}
 
 // A quick run tries only a few seeds, so these make sure that the rarer lines are always checked.
 test "some fixed samples have every kind of line" {
-  reports = List.filled_by(80, seed => checked_report(u64(seed)))
+  reports = List.filled_by(80, seed => checked_report(model.sample(u64(seed))))
   cases: List<List<Text>> = [
     ["Pose sample: controlled\n", "Motion 2, led by motor"],
     ["Pose sample: controlled, but locked"],
@@ -237,6 +246,22 @@ test "some fixed samples have every kind of line" {
     ["sqrt(", " - ", " + "],
     ["Motors: none"],
     ["Closed loops: 0"],
+  ]
+
+  expect cases.filter(parts => not reports.any(text => parts.all(part => text.contains(part))))
+    == []
+}
+
+test "some fixed samples have every kind of latched pose" {
+  reports =
+    List.filled_by(80, seed => checked_report(model.sample(u64(seed)).with_latches(u64(seed))))
+  cases: List<List<Text>> = [
+    ["Pose sample: controlled\n", "Loop 1"],
+    ["Pose sample: controlled, but locked"],
+    ["Motion 1, led by motor", "Motion 2, which moves"],
+    ["(a motor that can't move)", "is a motor"],
+    ["(a motor that has to keep in step)"],
+    ["Latched: J0, J"],
   ]
 
   expect cases.filter(parts => not reports.any(text => parts.all(part => text.contains(part))))

@@ -1,4 +1,4 @@
-import ./model { Sample, Terms }
+import ./model { Sample, SamplePoint, Terms }
 import ./reader
 
 fn report_on(text: Str) -> Text { of(reader.read(text)) }
@@ -201,7 +201,7 @@ fn printed_motions(report: Str) -> List<PrintedMotion> {
 }
 
 test "the printed motions are real, independent and complete" (seed: u64) {
-  sample = model.sample(seed)
+  sample = each(model.sample(seed), model.sample(seed).with_latches(seed))
   report = report_on(sample.description())
   motions = printed_motions(report)
   expect motions.size == sample.motion_count([])
@@ -224,7 +224,7 @@ test "the printed motions are real, independent and complete" (seed: u64) {
 }
 
 test "the printed formulas hold in every motion, and say which joints are loose" (seed: u64) {
-  sample = model.sample(seed)
+  sample = each(model.sample(seed), model.sample(seed).with_latches(seed))
   lines = section(report_on(sample.description()), "Speeds")
   held_count = sample.held_motion_count()
   var equations = List<Terms>()
@@ -248,8 +248,7 @@ fn read_value(text: Str, joint: Int) -> Product {
   Product { ..read_product(exact), joint }
 }
 
-fn checked_points(seed: u64) -> Text {
-  sample = model.sample_with_points(seed)
+fn checked_points(sample: Sample) -> Text {
   report = report_on(sample.description())
   motions = printed_motions(report)
   held_count = sample.held_motion_count()
@@ -278,11 +277,12 @@ fn checked_points(seed: u64) -> Text {
 }
 
 test "each point moves as the model's does, and is held when the model's is" (seed: u64) {
-  _ = checked_points(seed)
+  sample = model.sample_with_points(seed)
+  _ = checked_points(each(sample, sample.with_latches(seed)))
 }
 
 test "some fixed samples have every kind of point" {
-  reports = List.filled_by(40, seed => checked_points(u64(seed)))
+  reports = List.filled_by(40, seed => checked_points(model.sample_with_points(u64(seed))))
   expect reports.any(text => text.contains("NOT HELD") and text.contains(": held\n      Motion"))
   expect reports.any(text => text.contains(": held\n    P"))
   expect reports.any(text => section(text, "Points").any(line => line.contains("sqrt")))
@@ -351,11 +351,11 @@ fn check_efforts(sample: Sample, motions: [PrintedMotion], lines: [Text]) {
   expect sample.motion_count([sum_equation(sample, opposite, 36 * 36, products)]) == motions.size
 }
 
-fn checked_loads(seed: u64) -> Text {
-  sample = model.sample_with_loads(seed)
+fn checked_loads(sample: Sample) -> Text {
   report = report_on(sample.description())
   (before, rest) = report.cut_text("\n  Loads: ")
-  expect before == report_on(model.sample_with_points(seed).description())
+  unloaded = sample.points.map(point => SamplePoint { ..point, force: none, torque: none })
+  expect before == report_on(Sample { ..sample, points: unloaded }.description())
   expect (rest is none) == sample.points.all(point => point.force is none and point.torque is none)
   verdict = (rest else return report).lines()[0]
   held_count = sample.held_motion_count()
@@ -372,11 +372,13 @@ fn checked_loads(seed: u64) -> Text {
 }
 
 test "the efforts cancel the loads' power in the model, whenever any could" (seed: u64) {
-  _ = checked_loads(seed)
+  sample = model.sample_with_loads(seed)
+  _ = checked_loads(each(sample, sample.with_latches(seed)))
 }
 
 test "some fixed samples have every kind of load" {
-  endings = List.filled_by(120, seed => "{checked_loads(u64(seed)).cut_text("Loads: ").1 else ""}")
+  reports = List.filled_by(120, seed => checked_loads(model.sample_with_loads(u64(seed))))
+  endings = reports.map(text => "{text.cut_text("Loads: ").1 else ""}")
   cases: List<List<Text>> = [
     ["balanced\n", "sqrt("],
     ["but the pose isn't controlled", " = 0\n"],
@@ -444,6 +446,22 @@ test "a pose's results don't depend on the poses before it, and say how far they
   together = report_on(text.replace("pose sample\n", "{earlier}pose sample\n"))
   expect together.cut_text("Pose sample").1 == report_on(text).cut_text("Pose sample").1
   expect together.count("apply to this pose alone, with no promise about travel beyond it") == 2
+}
+
+test "a latch changes neither the overview, the redundant constraints nor any other pose" (
+  seed: u64,
+) {
+  sample = model.sample_with_loads(seed)
+  (text, latched) = (sample.description(), sample.with_latches(seed).description())
+  (plain, alone) = (report_on(text), report_on(latched))
+  expect section(alone, "Redundant") == section(plain, "Redundant")
+
+  (start, some(free_pose)) = text.cut_text("pose sample") else panic("it has a pose")
+  (_, some(latched_pose)) = latched.cut_text("pose sample") else panic("it has a pose")
+  (head, some(free_part)) = plain.cut_text("\nPose sample") else panic("it has a pose")
+  (_, some(latched_part)) = alone.cut_text("\nPose sample") else panic("it has a pose")
+  expect report_on("{start}pose a{free_pose}pose b{latched_pose}pose c{free_pose}")
+    == "{head}\nPose a{free_part}\nPose b{latched_part}\nPose c{free_part}"
 }
 
 fn lone_slider(name: Str, motors: Str) -> Text {

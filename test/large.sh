@@ -46,6 +46,20 @@ expect_line '    weight667: held'
 expect_line '  Loads: balanced'
 expect_line '    middle0 = -333666/7  (about -4.767e4)'
 
+# One latch at the top bears all that weight, and so do a thousand.
+sed '/^middle333 at/s/$/ latched/' loaded > latched
+"$PROGRAM" latched > out
+expect_line 'Pose open: controlled, but locked'
+expect_line '  Latched: middle333'
+expect_line '  Redundant constraints: 999'
+expect_line "    middle0 needs no effort  (a motor that can't move)"
+
+sed '/ axis /s/$/ latched/' loaded > latched
+"$PROGRAM" latched > out
+expect_line 'Pose open: controlled, but locked'
+expect_line "  Latched: $(awk '/^hinge/ { printf "%s%s", comma, $2; comma = ", " }' latched)"
+expect_line '  Redundant constraints: 999'
+
 # A parallelogram that's lifted off the flat by one part in 10^20000 is still controlled.
 hair=0.$(awk 'BEGIN { for (i = 1; i < 20000; i++) printf "0"; print 1 }')
 sed "s|4/5|$hair|; s|0\.8|$hair|" "$(dirname "$0")/../examples/four-bar.txt" > thin
