@@ -3,7 +3,7 @@
 Finds exactly how a mechanism of rigid links, hinges and sliders can move at each of its poses. It
 prints the independent motions, each joint's speed relative to the motors, any motion that's left
 when the motors are held, and the redundant constraints. Given points and loads, it also prints how
-each point moves, whether it's held, and the efforts that the motors need.
+each point moves, whether it's held, and the efforts that the motors need. A pose may latch joints.
 
     stet release -o out/freedoms
     out/freedoms examples/rover-mast.txt
@@ -66,7 +66,8 @@ For that description, the report's pose is:
   others.
 - A loop has six equations, for turning about x, y and z and shifting along them. The redundant ones
   follow from those before them, and a flat loop has at least three. The number of motions is the
-  one that counting joints gives, plus the number of redundant constraints.
+  one that counting joints gives, plus the number of redundant constraints, if nothing is
+  latched.
 
 ## Points and loads
 To follow a point, name the fixed link and the point's link before the first pose:
@@ -106,6 +107,28 @@ With those lines added to the description above, the pose's report ends:
 - Motors that keep in step can share a load in many ways. The leader's line, such as `A - 2*D = 30`,
   adds up each motor's effort times its speed in the leader's motion, and any efforts that meet
   those lines will do. The motors that follow get no line. One that can't move `needs no effort`.
+
+## Latches
+A joint can't move in a pose where its line ends with `latched`:
+
+      stroke axis 1 0 0 latched
+
+With that line in the description above, the pose's report begins:
+
+    Pose rising: controlled, but locked
+      No joint can move, whatever the motors do.
+      These results apply to this pose alone, with no promise about travel beyond it.
+      Latched: stroke
+
+- Any hinge or slider can be latched, with a motor or without, but a point can't. The word comes
+  once, and last. It isn't reserved, so it can still be a name.
+- The possible motions are those in which every latched joint is still. The independent ones are
+  chosen from those and numbered from 1, so one may be a combination of the unlatched pose's.
+- The verdict, the speeds, the points and the loads follow from those motions. So a latched joint's
+  speed reads `stroke = 0`, and a latched motor is `a motor that can't move`.
+- A latch bears whatever load it has to, and its share isn't given.
+- The overview and the redundant constraints are as they'd be with no latch, and so are the other
+  poses.
 
 ## Speed
 A scissor lift of 1,000 joints takes about 0.1 s and 100 MB, and memory grows with the square of the

@@ -29,3 +29,13 @@ pose fully raised
   side-knee  at 0 1 5  axis 1 0 0
   side-hip   at 0 1 10 axis 1 0 0
   camera at 0 0 11 force 0 0 -50
+
+# A latch on the side knee stops the wobble.
+pose deployed
+  front-foot at 1 0 0  axis 0 1 0
+  front-knee at 1 0 5  axis 0 1 0
+  front-hip  at 1 0 10 axis 0 1 0
+  side-foot  at 0 1 0  axis 1 0 0
+  side-knee  at 0 1 5  axis 1 0 0 latched
+  side-hip   at 0 1 10 axis 1 0 0
+  camera at 0 0 11 force 0 0 -50

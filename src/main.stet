@@ -16,10 +16,17 @@ import ./report
 //     motors shoulder reach
 //     ground ground  # the link that's fixed
 //     point grip hand
+//     pose stowed
+//       shoulder at 0 0 1/2 axis 0 1 0 latched
+//       reach axis 0 0 1
+//       grip at 0 0 1
 //     pose level
 //       shoulder at 0 0 1/2 axis 0 1 0
 //       reach axis 1 0 0
 //       grip at 2 0 1/2 force 0 0 -10 torque 0 1 0
+//
+// A joint whose line ends with the word latched can't move in that pose, and its latch bears
+// whatever load it has to.
 //
 // The ground and the points are optional, but points need a ground. Each pose places every point,
 // and may give it a force, a torque or both, in that order. The report then says how each point

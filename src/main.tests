@@ -34,12 +34,13 @@ test "a wrong command line exits with 2" with scenarios {
   })
 }
 
-test "the help's example has a point and a load, and can be run" with scenarios {
+test "the help's example has a latch, a point and a load, and can be run" with scenarios {
   with_tool(() => {
     help = run_command("--help").stdout
     example = help.split_text("\n\n").list()[1]
-    expect run_command("", input: example).stdout
-      .ends_with("\n  Loads: balanced\n    shoulder = -21\n    reach = 0\n")
+    output = run_command("", input: example).stdout
+    expect output.contains("\n  Latched: shoulder\n")
+    expect output.ends_with("\n  Loads: balanced\n    shoulder = -21\n    reach = 0\n")
   })
 }
 
@@ -75,7 +76,7 @@ fn outline(description: [u8]) -> List<Text> {
     .filter(line => starts.any(start => line.starts_with(start)))
 }
 
-test "a Sarrus linkage moves although its count is 0, and wobbles when it's straight" {
+test "a Sarrus linkage moves although its count is 0, and wobbles when straight unless latched" {
   expect outline(rover_mast) == [
     "Freedoms by counting joints: 0",
     "Pose half raised: controlled",
@@ -83,6 +84,9 @@ test "a Sarrus linkage moves although its count is 0, and wobbles when it's stra
     "Redundant constraints: 1",
     "Pose fully raised: NOT CONTROLLED",
     "Independent motions: 2",
+    "Redundant constraints: 2",
+    "Pose deployed: controlled",
+    "Independent motions: 1",
     "Redundant constraints: 2",
   ]
 }
