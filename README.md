@@ -139,15 +139,17 @@ prints 165 MB, in 15 s and 1.2 GB.
 
 ## What's proved
 src/kinematics.stet defines a possible motion, with no mention of loops: every link has a rigid
-velocity, and every joint holds its two links together. These are proved against that definition,
-for any mechanism and pose (`of` in src/analysis.stet):
+velocity, every joint holds its two links together, and every latched joint is still. These are
+proved against that definition, for any mechanism and pose (`of` in src/analysis.stet):
 - The links can make each reported motion, at exactly its speeds, square roots and signs included.
+  A latched joint moves in none of them.
 - A pose is called controlled exactly when holding the motors stops every joint, and locked exactly
   when no joint can move. One that isn't controlled comes with a motion in which no motor moves.
 - Each motion is alone in moving its leading joint, and no joint can move once all those are stopped.
   So no freedom is counted twice or missed.
-- A loop's equation is found redundant exactly when it follows from those before it. None is named
-  twice, and no loop is a repeat or a sum of others, so none is counted that isn't there.
+- A loop's equation is found redundant exactly when it follows from those before it, with no help
+  from a latch. None is named twice, and no loop is a repeat or a sum of others, so none is counted
+  that isn't there.
 - A point's turns and shifts are exactly those that it has in each motion, as seen from the ground.
   It's called held exactly when it can't move or turn while the motors are held.
 - Loads are called not balanced exactly when they have power in a motion that leaves the motors
@@ -155,15 +157,16 @@ for any mechanism and pose (`of` in src/analysis.stet):
 - Otherwise, efforts that add up to the sums that were found make the motors' power and the loads'
   add to exactly zero in every possible motion, and no other efforts do.
 
-Those rest on proofs that each loop is closed, that the loops' equations allow just the possible
-motions, and that the arithmetic on fractions and the elimination are exact. On either side of them:
+Those rest on proofs that each loop is closed, that the equations of the loops and latches allow just
+the possible motions, and that the arithmetic on fractions and the elimination are exact. On either
+side of them:
 - A number that's accepted has exactly the value that was written, and an accepted pose has as many
   placements as there are joints and points.
 - Each pose's part of the report depends on the mechanism and that pose alone. It opens with that
-  pose's verdict, and says that it promises nothing beyond the pose. Then each of its motions
-  follows, with a line for every joint that moves, which has that joint's name and exact speed. It ends
-  with each point's name and verdict and then the loads' verdict, and has neither part if there's
-  no point or load.
+  pose's verdict, and says that it promises nothing beyond the pose. A note on latches is added
+  there exactly when the pose has one. Then each of its motions follows, with a line for every joint
+  that moves, which has that joint's name and exact speed. It ends with each point's name and verdict
+  and then the loads' verdict, and has neither part if there's no point or load.
 - Apart from help, the command prints only the report on the input that it read. A refused
   description gets none, and a description's exit code is 0 only if all its report was written.
 
@@ -179,17 +182,17 @@ has a ground and joints that lead to it.
 
 ## What's only tested
 - **Reading:** which descriptions are accepted, which mistake is reported, and that each name, motor,
-  position, axis, force and torque goes to the right link, joint or point. That includes refusing a
-  loose link, that no line or pose is skipped, and that no word is newly reserved.
-- **The rest of the report's words:** the overview, the sentence under the verdict, each motion's
-  heading, the figures after "about", the formulas under "Speeds relative to the motors", and the
-  printing of the held motions and of the redundant constraints. So are the lines under each point
-  and under "Loads": that each value is printed by the right name, and which motors are in a sum or
-  need no effort.
+  position, axis, latch, force and torque goes to the right link, joint or point. That includes
+  refusing a loose link, that no line or pose is skipped, and that no word is newly reserved.
+- **The rest of the report's words:** the overview, the sentence under the verdict, the "Latched"
+  line and its names, each motion's heading, the figures after "about", the formulas under "Speeds
+  relative to the motors", and the printing of the held motions and of the redundant constraints. So
+  are the lines under each point and under "Loads": that each value is printed by the right name, and
+  which motors are in a sum or need no effort.
 - **The choices that NOTES.md lists:** which loops are used and in what order, which joints lead the
   motions, and how far a square root is simplified. So is that fractions are in lowest terms.
 
-The tests check every line of the report for generated mechanisms, against a separate model. That
-follows each link's velocity, and only uses the printed loops to name their redundant equations. They
-also try known linkages, pairs of mistakes, damaged input, mixed line endings, accented names, 1,000
-joints, 668 loaded points and numbers of 20,000 digits.
+The tests check every line of the report for generated mechanisms, with latches and without, against
+a separate model. That follows each link's velocity, and only uses the printed loops to name their
+redundant equations. They also try known linkages, pairs of mistakes, damaged input, mixed line
+endings, accented names, 1,000 joints, 1,000 latches, 668 loaded points and numbers of 20,000 digits.

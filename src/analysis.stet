@@ -129,6 +129,13 @@ pub fn of(mechanism: Mechanism, closed_loops: [Loop], pose: Pose) -> Analysis {
   // The links can make each motion at exactly these speeds, and pull no joint apart.
   claim every motion in result.motions { motion.are_possible(mechanism, pose) }
 
+  // A latched joint moves in none of them.
+  claim every motion in result.motions {
+    every joint, placement in pose.placements {
+      not (placement.is_latched and motion.by_joint.has(joint))
+    }
+  }
+
   // A pose that isn't controlled has a motion that no motor leads, and no motor moves in those.
   claim (result.verdict == :not_controlled)
     == any motion in result.motions { not motion.are_driven(mechanism) }
@@ -149,7 +156,8 @@ pub fn of(mechanism: Mechanism, closed_loops: [Loop], pose: Pose) -> Analysis {
     }
   }
 
-  // A loop's equation is named exactly when those before it already enforce it.
+  // A loop's equation is named exactly when those before it already enforce it. Latches have no
+  // part in that.
   claim result.redundant.size == closed_loops.size
   claim every index, named in result.redundant {
     every direction: Direction {
@@ -200,7 +208,7 @@ pub fn of(mechanism: Mechanism, closed_loops: [Loop], pose: Pose) -> Analysis {
 
   equations = velocity.equations(mechanism, closed_loops, pose)
   found = freedoms.solve(mechanism.joints, equations)
-  prove every number in 0..equations.size {
+  prove every number in 0..6 * closed_loops.size {
     found.is_redundant[number] == is_enforced_already(number, closed_loops, mechanism, pose)
   } by {
     redundant_means_enforced(number, equations, closed_loops, mechanism, pose)

@@ -141,15 +141,27 @@ pub spec fn allows(
   }
 }
 
+pub spec fn is_latched(pose: Pose, joint: Int) -> Bool {
+  pose.placements.get(joint) is some(placement) and placement.is_latched
+}
+
+// Those of the first `count` joints that the pose latches are still.
+pub spec fn holds_latches(rates: Trial, pose: Pose, count: Int) -> Bool {
+  every joint in 0..count { not is_latched(pose, joint) or rates.at(joint) == 0 }
+}
+
 pub spec data Movement { by_link: List<Velocity> }
 
 pub spec fn Movement.has_rates(self, rates: Trial, mechanism: Mechanism, pose: Pose) -> Bool {
-  @by_link.size == mechanism.links.size and every index, joint in mechanism.joints {
-    allows(joint.kind, pose, index, rates.at(index), @by_link[joint.from], @by_link[joint.to])
-  }
+  @by_link.size == mechanism.links.size
+    and holds_latches(rates, pose, mechanism.joints.size)
+    and every index, joint in mechanism.joints {
+      allows(joint.kind, pose, index, rates.at(index), @by_link[joint.from], @by_link[joint.to])
+    }
 }
 
-// The links can move so that the joints have these rates, and none is pulled apart.
+// The links can move so that the joints have these rates, and none is pulled apart or moves while
+// it's latched.
 pub spec fn is_possible(rates: Trial, mechanism: Mechanism, pose: Pose) -> Bool {
   any movement: Movement { movement.has_rates(rates, mechanism, pose) }
 }

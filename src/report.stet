@@ -91,6 +91,9 @@ fn verdict(name: Str, found: Verdict) -> Text {
 }
 
 fn latched_joints(joints: [Joint], pose: Pose) -> Text {
+  // A pose with no latch gets no line.
+  claim result.is_empty() == not pose.placements.any(placement => placement.is_latched)
+
   var names = List<Text>()
   for index, placement in pose.placements {
     if placement.is_latched { names.push(joints[index].name) }

@@ -10,7 +10,7 @@ import ./elimination { Equation, Trial, as_trial, entry, satisfies, total, total
 import ./fraction { Fraction, Multiplier, are_multiples }
 import ./freedoms { closes_loops }
 import ./integers
-import ./kinematics { Movement, Vector, Velocity, coordinate }
+import ./kinematics { Movement, Vector, Velocity, coordinate, holds_latches }
 import ./loops { Gains, Loop, Step }
 import ./mechanism { Kind, Mechanism, Placement, Pose }
 
@@ -282,14 +282,14 @@ fn by_joint(steps: [Step], coefficients: [Integer], joint_count: Size) -> Equati
   equation
 }
 
-// There's an equation for each Direction of each loop, one loop after another.
+// They begin with an equation for each Direction of each loop, one loop after another.
 pub spec fn are_equations_of(
   equations: [Equation],
   closed_loops: [Loop],
   mechanism: Mechanism,
   pose: Pose,
 ) -> Bool {
-  equations.size == 6 * closed_loops.size and every index, steps in closed_loops {
+  equations.size >= 6 * closed_loops.size and every index, steps in closed_loops {
     every direction: Direction {
       is_equation_of(equations[6 * index + Int(direction)], steps, direction, mechanism, pose)
     }
@@ -298,11 +298,23 @@ pub spec fn are_equations_of(
 
 // Each of these says that one latched joint's rate is zero.
 fn latch_equations(mechanism: Mechanism, pose: Pose) -> List<Equation> {
+  claim every rates: Trial {
+    closes_loops(rates, result) == holds_latches(rates, pose, mechanism.joints.size)
+  }
+
   var written = List<Equation>()
   for joint in 0..mechanism.joints.size {
+    invariant every rates: Trial {
+      closes_loops(rates, written) == holds_latches(rates, pose, joint)
+    }
+
     if not pose.placements[joint].is_latched { continue }
     var equation = List.filled(mechanism.joints.size, integers.zero())
     equation[joint] = integers.one()
+    prove every rates: Trial { satisfies(rates, equation) == (rates.at(joint) == 0) } by {
+      total_of_two(equation, rates, joint, -1, equation.size)
+    }
+
     written.push(equation)
   }
 
@@ -321,13 +333,14 @@ pub fn equations(mechanism: Mechanism, closed_loops: [Loop], pose: Pose) -> List
 
   var written = List<Equation>()
   for steps in closed_loops { written.append(loop_equations(mechanism, pose, steps)) }
-  written.append(latch_equations(mechanism, pose))
 
   prove every rates: Trial {
-    closes_loops(rates, written) == kinematics.is_possible(rates, mechanism, pose)
+    (closes_loops(rates, written) and holds_latches(rates, pose, mechanism.joints.size))
+      == kinematics.is_possible(rates, mechanism, pose)
   } by {
     equations_are_the_mechanisms(written, closed_loops, mechanism, pose, rates)
   }
 
+  written.append(latch_equations(mechanism, pose))
   written
 }

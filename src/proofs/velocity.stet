@@ -291,6 +291,7 @@ proof fn canceling_rates_move(
 ) {
   require loops.are_loops_of(closed_loops, mechanism)
     and cancels_around(closed_loops, rates, mechanism, pose)
+    and holds_latches(rates, pose, mechanism.joints.size)
   claim movement_at(rates, mechanism, pose).has_rates(rates, mechanism, pose)
 
   by_link = movement_at(rates, mechanism, pose).by_link
@@ -330,6 +331,7 @@ proof fn equations_cancel(
   rates: Trial,
 ) {
   require are_equations_of(equations, closed_loops, mechanism, pose)
+  require equations.size == 6 * closed_loops.size
   claim closes_loops(rates, equations) == cancels_around(closed_loops, rates, mechanism, pose)
 
   if cancels_around(closed_loops, rates, mechanism, pose) {
@@ -349,10 +351,14 @@ proof fn equations_are_the_mechanisms(
 ) {
   require loops.are_loops_of(closed_loops, mechanism)
   require are_equations_of(equations, closed_loops, mechanism, pose)
-  claim closes_loops(rates, equations) == kinematics.is_possible(rates, mechanism, pose)
+  require equations.size == 6 * closed_loops.size
+
+  spec are_latches_held = holds_latches(rates, pose, mechanism.joints.size)
+  claim (closes_loops(rates, equations) and are_latches_held)
+    == kinematics.is_possible(rates, mechanism, pose)
 
   equations_cancel(equations, closed_loops, mechanism, pose, rates)
-  if closes_loops(rates, equations) {
+  if closes_loops(rates, equations) and are_latches_held {
     canceling_rates_move(closed_loops, rates, mechanism, pose)
   } else {
     prove every movement: Movement { not movement.has_rates(rates, mechanism, pose) } by {
