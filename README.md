@@ -138,42 +138,40 @@ report grows with the points times the motions: a chain of 1,000 hinges with a p
 prints 165 MB, in 15 s and 1.2 GB.
 
 ## What's proved
-src/kinematics.stet defines a possible motion, with no mention of loops: every link has a rigid
-velocity, every joint holds its two links together, and every latched joint is still. These are
-proved against that definition, for any mechanism and pose (`of` in src/analysis.stet):
-- The links can make each reported motion, at exactly its speeds, square roots and signs included.
-  A latched joint moves in none of them.
+The proofs cover working out the answers. Reading the description is only tested, and so is printing
+many of the answers, including the speed formulas, the points' speeds and the efforts.
+
+A motion is *possible* if every link stays rigid, every joint holds its two links together, and every
+latched joint is still (src/kinematics.stet). For any mechanism and pose, it's proved of the answers
+(`of` in src/analysis.stet) that:
+- Each motion is possible at exactly its speeds, square roots and signs included. A latched joint
+  moves in none of them.
+- No freedom is missed or counted twice.
 - A pose is called controlled exactly when holding the motors stops every joint, and locked exactly
-  when no joint can move. One that isn't controlled comes with a motion in which no motor moves.
-- Each motion is alone in moving its leading joint, and no joint can move once all those are stopped.
-  So no freedom is counted twice or missed.
+  when no joint can move. If it isn't controlled, one of its motions leaves every motor still.
 - A loop's equation is found redundant exactly when it follows from those before it, with no help
-  from a latch. None is named twice, and no loop is a repeat or a sum of others, so none is counted
-  that isn't there.
-- A point's turns and shifts are exactly those that it has in each motion, as seen from the ground.
-  It's called held exactly when it can't move or turn while the motors are held.
+  from a latch. None is counted twice, and no loop is a repeat or a sum of others.
+- A point's turns and shifts are exact in each motion, as seen from the ground. It's called held
+  exactly when it can't move or turn while the motors are held.
 - Loads are called not balanced exactly when they have power in a motion that leaves the motors
-  still. Then no efforts could balance them, and the power in each held motion is exact.
-- Otherwise, efforts that add up to the sums that were found make the motors' power and the loads'
-  add to exactly zero in every possible motion, and no other efforts do.
+  still. Then no efforts could balance them, and their power in each such motion is exact.
+- For balanced loads, the efforts are exact: the motors' power and the loads' add to zero in every
+  possible motion. Where motors keep in step, any efforts that meet their sums will do, and no others.
 
-Those rest on proofs that each loop is closed, that the equations of the loops and latches allow just
-the possible motions, and that the arithmetic on fractions and the elimination are exact. On either
-side of them:
-- A number that's accepted has exactly the value that was written, and an accepted pose has as many
-  placements as there are joints and points.
-- Each pose's part of the report depends on the mechanism and that pose alone. It opens with that
-  pose's verdict, and says that it promises nothing beyond the pose. A note on latches is added
-  there exactly when the pose has one. Then each of its motions follows, with a line for every joint
-  that moves, which has that joint's name and exact speed. It ends with each point's name and verdict
-  and then the loads' verdict, and has neither part if there's no point or load.
-- Apart from help, the command prints only the report on the input that it read. A refused
-  description gets none, and a description's exit code is 0 only if all its report was written.
+This much is proved of reading and printing:
+- The function that reads a number gives exactly the value that was written. An accepted pose has as
+  many positions as there are joints and points.
+- Once the description is read, no pose affects another's part of the report.
+- That part opens with the pose's verdict, and says that it promises nothing beyond the pose. A note
+  on latches follows exactly when the pose has one.
+- Each independent motion is printed, with the name and the exact speed of every joint that moves.
+- Each point's name and verdict are printed, and so is the loads' verdict if there's a load.
+- Apart from help, the standard output has only the report on the input that was read. A refused
+  description gets no report, and an accepted one exits with 0 only if all its report was written.
 
-The proofs cover the runs that finish, and don't show that a run does. They count lengths and rates
-in whole numbers of any size, which a rational motion can always be scaled to, and try the efforts
-that are a fraction over the length of their joint's axis. They take the claims of Stet's own
-libraries as given.
+The proofs don't show that a run finishes, or how soon. They consider rational positions, and speeds
+and efforts that are rational apart from the length of their joint's axis. They take the claims of
+Stet's own libraries as given.
 
 ## What's checked as it runs
 The program would stop if one of these failed: that a common factor leaves no remainder, that an
@@ -182,13 +180,14 @@ has a ground and joints that lead to it.
 
 ## What's only tested
 - **Reading:** which descriptions are accepted, which mistake is reported, and that each name, motor,
-  position, axis, latch, force and torque goes to the right link, joint or point. That includes
-  refusing a loose link, that no line or pose is skipped, and that no word is newly reserved.
+  position, axis, latch, force and torque reaches the right link, joint, point and pose unchanged.
+  That includes refusing a loose link, that no line or pose is skipped, and that no word is newly
+  reserved.
+- **Printing the other answers,** with their names, signs and values: the formulas under "Speeds
+  relative to the motors", the held motions, the redundant constraints, and every line under a point
+  or under "Loads". That includes which motors are in a sum or need no effort.
 - **The rest of the report's words:** the overview, the sentence under the verdict, the "Latched"
-  line and its names, each motion's heading, the figures after "about", the formulas under "Speeds
-  relative to the motors", and the printing of the held motions and of the redundant constraints. So
-  are the lines under each point and under "Loads": that each value is printed by the right name, and
-  which motors are in a sum or need no effort.
+  line and its names, each motion's heading, and the figures after "about".
 - **The choices that NOTES.md lists:** which loops are used and in what order, which joints lead the
   motions, and how far a square root is simplified. So is that fractions are in lowest terms.
 
