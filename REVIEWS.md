@@ -70,3 +70,79 @@ These aren't bugs, but each could hurt a user, and the report gives no warning.
    as you've already settled. In examples/four-bar.txt, `C at 5 1 0` for `C at 5 0 0` stretches two
    links, and the flat pose is called controlled.
 4. **Memory grows with the square of the joints,** as README.md says. A lift of 5,000 took 2.3 GB.
+
+## 2027-01-09, a second look, at 9b28d3b
+I found no wrong answer and no panic, and two more inputs that are far too slow. Both need thousands
+of points. The code hasn't changed since the review above, so its bug and its questions still stand.
+
+### What I tried
+- What that review left out: which equations are named as redundant. In 3,000 random mechanisms of
+  three poses each, all 86,638 agreed with an exact model of my own. So did the loops' order and
+  lengths, and the joints that lead the motions. The release build printed the same reports.
+- Size together with points, loads and latches: uneven lifts, snake arms, umbrellas, a piano hinge,
+  100,000 points on one arm, and fractions with unlike denominators. The vault above took 24 s with a
+  weight on every panel, and from 3 to 46 s with twelve choices of latches.
+- Names in several scripts, invisible characters, `#` in a pose's name, a spreadsheet's numbers, two
+  files joined together, odd arguments, a terminal as input, pipes that don't block, and a limit on
+  the report's size.
+
+### Bug 1: a loaded point on each of many separate sliders takes minutes
+**Input.** A square array of actuators, as under a deformable mirror. Each slides on the base, has a
+motor, and carries one point with a unit weight. Save this as pins.py.
+
+```python
+import sys
+n = int(sys.argv[1]); pins = range(n * n)
+print("links base", *(f"L{i}" for i in pins), "\nground base")
+for i in pins: print(f"slider s{i} base L{i}\nmotors s{i}\npoint p{i} L{i}")
+print("pose flat")
+for i in pins: print(f"s{i} axis 0 0 1\np{i} at {i // n} {i % n} 0 force 0 0 -1")
+```
+
+| Command | Sliders | Time | Memory | Without the points |
+|-|-|-|-|-|
+| `python3 pins.py 32 \| tmp/main` | 1,024 | 3 to 5 s | 100 MB | not timed |
+| `python3 pins.py 64 \| tmp/main` | 4,096 | 74 s | 1.5 GB | under 1 s |
+| `python3 pins.py 80 \| tmp/main` | 6,400 | 163 s | 4.5 GB | 2 s |
+
+**Right answer.** Each point is held and moves in just one motion, and each effort is 1. That should
+take seconds, since there's no loop and no long number. These are more joints than README.md times,
+but it sets no limit. Its warning about points is that the report grows with the points times the
+motions, and the largest report here is under 1 MB.
+
+**What it did.** It gave that answer, after the times above.
+
+### Bug 2: loads that are written as fractions take minutes, where decimals take under a second
+**Input.** The wind's load at 8,000 points of a dish on two hinges. The argument chooses between 12
+decimal places and the nearest fractions with denominators up to a million, such as `5597/605136`.
+Either file is under 1 MB. Save this as dish.py.
+
+```python
+import math, sys
+from fractions import Fraction
+n, form = 8000, sys.argv[1]
+def words(*v):
+    return " ".join(f"{x:.12f}" if form == "decimal" else str(Fraction(x).limit_denominator()) for x in v)
+print("links base yoke dish\nhinge pan base yoke\nhinge tilt yoke dish\nmotors pan tilt\nground base")
+for i in range(n): print(f"point p{i} dish")
+print("pose windy\npan at 0 0 0 axis 0 0 1\ntilt at 0 0 2 axis 0 1 0")
+for i in range(n):
+    r = math.sqrt((i + 0.5) / n)
+    x, y = r * math.cos(2.4 * i), r * math.sin(2.4 * i)
+    print(f"p{i} at", words(x, y, 2 + r * r / 4), "force", words(math.exp(x), math.sin(y), -math.cos(r)))
+```
+
+| Command | Time |
+|-|-|
+| `python3 dish.py decimal \| tmp/main` | under 1 s |
+| `python3 dish.py fraction \| tmp/main` | 128 to 155 s |
+
+**Right answer.** `pan` is about 0.5007 and `tilt` about -1174, in seconds. The exact efforts are long,
+at about 100,000 characters each, but a plain loop over Python's fractions gets both in 4 s. README.md
+warns of long numbers only for tangled loops, and this has no loop.
+
+**What it did.** It gave the same two fractions as Python, after more than two minutes. With 1,000
+points it takes 1 s, with 2,000 it takes 5 s, and with 4,000 it takes 31 s.
+
+### For the owner to decide
+I found nothing to add to the list above.
