@@ -1,12 +1,7 @@
 # Notes
 
 ## Open questions about the spec
-- **What if a latched joint moves in several independent motions, but is still in a combination of
-  them?** That combination is kept. The ticket's "the motions in which a latched joint moves are left
-  out" is read as being about all the possible motions, and the independent ones are chosen from
-  what remains. Only striking out the printed ones would break rules 2 and 4: a five-bar with one
-  joint latched would be called locked, though it moves as a four-bar. Where striking them out misses
-  nothing, as in all the ticket's cases, both readings give the same report.
+None.
 
 ## Rules that must always hold
 1. Every motion that's reported satisfies every loop equation exactly: it pulls no joint apart.
@@ -22,7 +17,7 @@
 10. Points and loads only add to the end of a pose's report. A description without them is read and
     reported as if they didn't exist, even if it has names such as `ground`, `point` or `force`.
 11. A latched joint moves in no motion of its pose. In the rules above, a motion is possible only if
-    every latched joint is still.
+    every latched joint is still. A combination of motions in which they're all still is kept.
 12. A pose with no latch is reported as if latches didn't exist, whatever other poses latch.
 
 ## Other rules
@@ -42,8 +37,6 @@
 - `ground` is given once at most, before or after the points. Points need it. Alone it changes
   nothing, since joint speeds are the same whichever link is fixed.
 - A point can't be a motor. It may be fixed in the ground, where it's held and its load needs no effort.
-- Poses aren't checked against each other, so a link whose length changes goes unnoticed, and so does
-  a point that wanders in its link.
 - A pose that can't move at all is "controlled, but locked", and any loads on it are balanced.
 - A slider may be given an `at`, which makes no difference.
 - A joint that couldn't move anyway may be latched. It's named as latched, and nothing else changes.

@@ -32,8 +32,25 @@ read, and with 3 if the report couldn't be written. A pipe that closes early end
   along a slider's axis, or about a hinge's by the right-hand rule.
 - Each pose places every joint, all in one set of coordinates. `at` is any point on a hinge's axis.
   Only an axis's direction matters, and not its length.
-- A number is written as `12`, `-0.25` or `3/4`, and is taken exactly. So `0.333` isn't `1/3`, and a
-  pose that's only close to losing control is called controlled.
+- A number is written as `12`, `-0.25` or `3/4`, and is taken exactly. So `0.333` isn't `1/3`.
+
+### Mistakes that it can't notice
+The report is about the description as it's written. Each of these can give a reassuring answer that
+isn't true of the mechanism you meant, with no warning and an exit code of 0.
+- **Rounding can hide a loss of control.** A pose that's only close to losing control is called
+  controlled.
+- **Rounding can lock a mechanism that really moves,** which then seems to bear any load. In
+  test/reports/bent-bennett.txt, a load needs `A = 15*sqrt(6)`. With `1.001` for `1` in one axis, the
+  pose is `controlled, but locked` and `A needs no effort`, which would leave the motor undersized.
+  If "locked" surprises you, write the numbers exactly.
+- **Poses aren't checked against each other,** so a link whose length changes goes unnoticed, and so
+  does a point that wanders in its link. In examples/four-bar.txt, `C at 5 1 0` for `C at 5 0 0`
+  stretches two links, and the flat pose is then called controlled.
+- **A file that's cut short can pass for a whole one.** A last line with no line ending is read as
+  whole, since many editors leave it so. A cut can therefore shorten a number, or drop a load, a
+  latch or the later poses. examples/rover-mast.txt, cut one byte before the end of its first `-50`,
+  gives `front-foot = -40` in place of -400, and only one of its three poses. Check that a file that
+  was copied or generated is complete.
 
 ## Reading the report
 For that description, the report's pose is:

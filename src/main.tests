@@ -103,7 +103,7 @@ test "a Bennett linkage moves only with its exact geometry" {
   ]
 }
 
-// Each NAME.txt is a description with points, loads or latches, and NAME.out is its report.
+// Each NAME.txt is a description, and NAME.out is its report.
 const reports = embed "../test/reports/"
 
 fn report_file(name: Str) -> Text {
@@ -112,7 +112,15 @@ fn report_file(name: Str) -> Text {
 }
 
 test "reports on points and loads" with scenarios {
-  name = each("mast", "piston", "motors-in-step", "tilted-arm", "unreserved-words")
+  name = each(
+    "mast",
+    "piston",
+    "motors-in-step",
+    "tilted-arm",
+    "unreserved-words",
+    "four-sliders",
+    "dish",
+  )
   with_tool(() => {
     expect run_command("", input: report_file("{name}.txt"))
       == CommandResult { stdout: report_file("{name}.out") }
@@ -148,6 +156,7 @@ test "reports on poses with latches" with scenarios {
     "stowed-arm",
     "latched-flap",
     "latched-as-a-name",
+    "latched-five-bar",
   )
   with_tool(() => {
     expect run_command("", input: report_file("{name}.txt"))
@@ -171,5 +180,37 @@ test "a misplaced `latched` stops the whole report" with scenarios {
   with_tool(() => {
     expect run_command("", input: door + rest)
       == CommandResult { exit_code: 1, stderr: "freedoms: {message}\n" }
+  })
+}
+
+test "reports on a vault, with its hinges in either order" with scenarios {
+  name = each("small-vault", "small-vault-reversed")
+  with_tool(() => {
+    expect run_command("", input: report_file("{name}.txt"))
+      == CommandResult { stdout: report_file("{name}.out") }
+  })
+}
+
+// README.md warns of the mistakes in the next three tests.
+test "a rounded axis and a last line with no ending are taken as written" with scenarios {
+  name = each("bent-bennett", "no-line-ending")
+  with_tool(() => {
+    expect run_command("", input: report_file("{name}.txt"))
+      == CommandResult { stdout: report_file("{name}.out") }
+  })
+}
+
+test "a pose that stretches two links is taken as written" {
+  expect outline(four_bar).has("Pose folded flat: NOT CONTROLLED")
+  expect outline(four_bar.replace("C at 5 0 0", "C at 5 1 0")).has("Pose folded flat: controlled")
+}
+
+test "a file that's cut short in a number is taken as written" with scenarios {
+  whole = rover_mast.utf8_lossy()
+  with_tool(() => {
+    expect run_command("", input: whole).stdout.contains("\n    front-foot = -400\n")
+    cut = run_command("", input: "{whole.cut_text("-50").0}-5")
+    expect cut.exit_code == 0 and cut.stderr == "" and cut.stdout.count("\nPose ") == 1
+    expect cut.stdout.ends_with("\n    front-foot = -40\n")
   })
 }
