@@ -1,7 +1,7 @@
 #!/usr/bin/env python3
 # Fractions with unlike denominators add up to very long ones. That should take the program about
 # as long as it takes Python's fractions.
-import math, sys, time
+import math, random, sys, time
 from fractions import Fraction
 import timed
 
@@ -47,4 +47,17 @@ def wind(i, count):
     return [[Fraction(part).limit_denominator() for part in triple] for triple in load]
 
 
+def drawn(rng, largest):
+    """A position, a force and a torque, each with denominators up to its own largest."""
+    return [[Fraction(rng.randint(-99, 99), rng.randint(1, top)) for _ in "xyz"] for top in largest]
+
+
 check_dish("wind at 8,000 points", [wind(i, 8000) for i in range(8000)])
+
+# The same goes for any of a load's numbers, and for fewer loads with longer denominators.
+rng = random.Random(1)
+for count, digits in (6000, 7), (1000, 30):
+    for long in "position", "force", "torque":
+        largest = [10**digits if part == long else 1 for part in ("position", "force", "torque")]
+        loads = [drawn(rng, largest) for _ in range(count)]
+        check_dish(f"{count} {long}s with {digits} digits", loads)
