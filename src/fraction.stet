@@ -49,10 +49,13 @@ pub fn Fraction.add(self, other: Fraction) -> Fraction {
     @denominator.value() * other.denominator.value(),
   )
 
-  Fraction(
-    @numerator.mul(other.denominator).add(other.numerator.mul(@denominator)),
-    @denominator.mul(other.denominator),
-  )
+  // Only a factor that the denominators share can cancel. That's short if either of them is, and
+  // looking for one in the whole of a long sum would take far longer than adding.
+  shared = integers.gcd(@denominator, other.denominator)
+  own = integers.divide_exactly(@denominator, shared)
+  others = integers.divide_exactly(other.denominator, shared)
+  part = Fraction(@numerator.mul(others).add(other.numerator.mul(own)), shared)
+  Fraction { numerator: part.numerator, denominator: part.denominator.mul(others).mul(own) }
 }
 
 pub fn Fraction.sub(self, other: Fraction) -> Fraction {
@@ -61,10 +64,7 @@ pub fn Fraction.sub(self, other: Fraction) -> Fraction {
     @denominator.value() * other.denominator.value(),
   )
 
-  Fraction(
-    @numerator.mul(other.denominator).sub(other.numerator.mul(@denominator)),
-    @denominator.mul(other.denominator),
-  )
+  @add(other.neg())
 }
 
 pub fn Fraction.mul(self, other: Fraction) -> Fraction {

@@ -44,3 +44,12 @@ test "arithmetic is exact" {
   expect ratio(5, 6).times(Integer.from_int(-4)) == ratio(-10, 3)
   expect "{whole_ratios([ratio(2, 3), ratio(0, 1), ratio(-4, 5)])}" == "[5, 0, -6]"
 }
+
+type Above = Int where -40 <= it <= 40
+type Below = Int where 1 <= it <= 40
+
+test "a sum and a difference are in lowest terms" (a: Above, b: Below, c: Above, d: Below) {
+  expect ratio(a, b).add(ratio(c, d)) == ratio(a * d + c * b, b * d)
+  expect ratio(a, b).sub(ratio(c, d)) == ratio(a * d - c * b, b * d)
+  expect ratio(a, b).sub(ratio(a, b)) == Fraction.zero()
+}
