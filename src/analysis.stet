@@ -186,6 +186,12 @@ pub fn of(mechanism: Mechanism, closed_loops: [Loop], pose: Pose) -> Analysis {
     }
   }
 
+  // Nothing is kept for a motion that leaves a point still, so a track is no larger than its
+  // report.
+  claim every track in result.tracks {
+    every _, speeds in track.by_motion { not speeds.is_empty() }
+  }
+
   // The loads are judged whenever one is written. They aren't balanced exactly when they have power
   // while the motors are held, and then no efforts could balance them.
   claim (result.balance is not none) == pose.sites.any(site => site.is_loaded)
