@@ -181,15 +181,15 @@ pub fn of(mechanism: Mechanism, closed_loops: [Loop], pose: Pose) -> Analysis {
 
   // Each point has exactly the velocity that it's given, when the joints have a motion's speeds.
   claim every point, track in result.tracks {
-    track.by_motion.size == result.motions.size and every index, motion in result.motions {
-      motion.move_point(point, track.by_motion[index], mechanism, pose)
+    every index, motion in result.motions {
+      motion.move_point(point, track.in_motion(index), mechanism, pose)
     }
   }
 
   // Nothing is kept for a motion that leaves a point still, so a track is no larger than its
   // report.
   claim every track in result.tracks {
-    every _, speeds in track.by_motion { not speeds.is_empty() }
+    every index, speeds in track.by_motion { index < result.motions.size and not speeds.is_empty() }
   }
 
   // The loads are judged whenever one is written. They aren't balanced exactly when they have power
@@ -222,6 +222,7 @@ pub fn of(mechanism: Mechanism, closed_loops: [Loop], pose: Pose) -> Analysis {
 
   motions = found.motions()
   prove basis.is_basis(motions, mechanism, pose)
+  routes = points.routes(mechanism, motions)
   is_loaded = pose.sites.any(site => site.is_loaded)
   Analysis {
     verdict: verdict(found),
@@ -230,9 +231,9 @@ pub fn of(mechanism: Mechanism, closed_loops: [Loop], pose: Pose) -> Analysis {
       Direction.all.filter(direction => found.is_redundant[6 * index + Int(direction)])
     }),
     tracks: List.filled_by(mechanism.points.size, point => {
-      points.track(mechanism, pose, point, motions)
+      points.track(mechanism, pose, point, routes, motions)
     }),
-    balance: if is_loaded { loads.balance(mechanism, pose, motions) } else { none },
+    balance: if is_loaded { loads.balance(mechanism, pose, routes, motions) } else { none },
   }
 }
 

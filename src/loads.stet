@@ -2,7 +2,6 @@
 // the loads' have to add up to zero.
 part proofs/loads
 
-import big { Integer }
 import ./basis { Gauge, is_basis, is_driven }
 import ./elimination { Trial, as_trial, entry }
 import ./fraction { Fraction }
@@ -10,7 +9,7 @@ import ./freedoms { Motion, holds_motors, is_still }
 import ./kinematics { Efforts, Movement, State, Vector, Velocity, axis_square, scale }
 import ./loops { Step }
 import ./mechanism { Joint, Mechanism, Pose }
-import ./points { is_part }
+import ./points { Route, are_routes_of, is_part }
 import ./speed { Speed }
 import ./velocity
 
@@ -102,8 +101,8 @@ pub spec fn Balance.is_exact(self, motions: [Motion], mechanism: Mechanism, pose
   }
 }
 
-pub fn balance(mechanism: Mechanism, pose: Pose, motions: [Motion]) -> Balance {
-  proved require is_basis(motions, mechanism, pose)
+pub fn balance(mechanism: Mechanism, pose: Pose, routes: [Route], motions: [Motion]) -> Balance {
+  proved require is_basis(motions, mechanism, pose) and are_routes_of(routes, motions, mechanism)
   claim result.is_exact(motions, mechanism, pose)
   claim (result is :not_balanced(_)) == can_work_when_held(mechanism, pose)
 
@@ -114,8 +113,7 @@ pub fn balance(mechanism: Mechanism, pose: Pose, motions: [Motion]) -> Balance {
     }
   }
 
-  paths = List.filled_by(mechanism.points.size, point => points.path_to(mechanism, point))
-  totals = motions.map(motion => power_at(mechanism, pose, paths, motion.rates))
+  totals = List.filled_by(motions.size, index => power_in(mechanism, pose, routes, motions, index))
   var efforts = Map<Size, Speed>(), powers = Map<Size, Speed>()
   for index, motion in motions {
     invariant are_recorded(efforts, powers, totals, index, motions, mechanism, pose)
@@ -135,21 +133,35 @@ pub fn balance(mechanism: Mechanism, pose: Pose, motions: [Motion]) -> Balance {
     return :not_balanced(powers)
   }
 
+  spec paths = mechanism.points.map(point => routes[point.link].path)
   proof no_held_power(paths, motions, mechanism, pose)
   proof efforts_are_exact(efforts, powers, totals, paths, motions, mechanism, pose)
   :balanced(efforts)
 }
 
-// The total power of the loads, at these rates.
-fn power_at(mechanism: Mechanism, pose: Pose, paths: [List<Step>], rates: [Integer]) -> Fraction {
-  proved require are_paths_of(paths, mechanism)
-  claim is_total(result, pose.sites.size, as_trial(rates), mechanism, pose)
+// The total power of the loads in one of the motions.
+fn power_in(
+  mechanism: Mechanism,
+  pose: Pose,
+  routes: [Route],
+  motions: [Motion],
+  index: Size,
+) -> Fraction {
+  proved require are_routes_of(routes, motions, mechanism) and index < motions.size
+  claim is_total(result, pose.sites.size, as_trial(motions[index].rates), mechanism, pose)
 
+  rates = motions[index].rates
   var total = Fraction.zero()
   for point in 0..pose.sites.size {
     invariant is_total(total, point, as_trial(rates), mechanism, pose)
 
-    parts = points.velocity_of(mechanism, pose, point, paths[point], rates)
+    route = routes[mechanism.points[point].link]
+    if not route.moves_in[index] {
+      proof points.rests_in(motions[index], point, route.path, mechanism, pose)
+      continue
+    }
+
+    parts = points.velocity_of(mechanism, pose, point, route.path, rates)
     power = power_of(pose, point, parts)
     sum = total.add(power)
     prove every movement: Movement {

@@ -1,4 +1,4 @@
-// Finds a mechanism's closed loops, and paths between its links.
+// Finds a mechanism's closed loops, and a tree that reaches all its links.
 part proofs/loops
 
 import ./mechanism { Joint, Mechanism }
@@ -124,16 +124,41 @@ fn add_exits(edit exits: [List<Exit>], index: Size, joint: Joint) {
   exits[joint.to].push(Exit { step: Step { joint: index, is_forward: false }, link: joint.from })
 }
 
-// Returns none if no joints connect the two links.
-pub fn path_between(mechanism: Mechanism, start: Size, goal: Size) -> List<Step>? {
-  claim if result is some(path) { is_walk(path, mechanism.joints, start, goal) }
+// A step, and the links at its two ends.
+pub data Branch { start: Size, step: Step, end: Size }
 
-  if start == goal { return List<Step>() }
+// Reaches each link that's connected to the root, by a shortest path. Each branch starts at the
+// root, or where an earlier one ended.
+pub fn tree(mechanism: Mechanism, root: Size) -> List<Branch> {
+  claim every branch in result {
+    crosses(branch.step, mechanism.joints, branch.start, branch.end)
+  }
+
   joints = mechanism.joints
   var exits = List.filled(mechanism.links.size, List<Exit>())
-  for index, joint in joints { add_exits(edit exits, index, joint) }
+  for index, joint in joints {
+    invariant are_real(exits, joints, index)
 
-  shortest_path(exits, start, goal, joints, joints.size)
+    add_exits(edit exits, index, joint)
+  }
+
+  var branches = List<Branch>(), reached = Set<Size>(), waiting = Deque<Size>()
+  reached.add(root)
+  waiting.push_back(root)
+  while waiting.pop_front() is some(link) {
+    invariant every branch in branches { crosses(branch.step, joints, branch.start, branch.end) }
+
+    for exit in exits[link] {
+      invariant every branch in branches { crosses(branch.step, joints, branch.start, branch.end) }
+
+      if reached.has(exit.link) { continue }
+      branches.push(Branch { start: link, step: exit.step, end: exit.link })
+      reached.add(exit.link)
+      waiting.push_back(exit.link)
+    }
+  }
+
+  branches
 }
 
 // Finds a way from one link to another, by the first `_count` joints. It searches outward from the

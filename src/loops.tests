@@ -52,3 +52,8 @@ test "a loop takes the shortest way around, whichever side was declared first" {
   sides = each(long_side + short_side, short_side + long_side)
   expect find(linkage(6, sides + [(0, 1)])).map(steps => steps.size) == [6, 3]
 }
+
+test "a tree reaches each link once, by a shortest path" {
+  branches = tree(linkage(5, [(0, 1), (1, 2), (3, 2), (0, 3), (4, 2)]), 3)
+  expect branches.map(branch => (branch.start, branch.end)) == [(3, 2), (3, 0), (2, 1), (2, 4)]
+}

@@ -12,9 +12,17 @@ import ./mechanism { Mechanism, Pose }
 import ./speed { Speed }
 import ./velocity { Direction, are_parts_of, part_of, units }
 
-// What one point does. In each motion, it has the turns of its link and the shifts of the point
-// itself that aren't zero, when the speed of the motion's lead is 1.
-pub data Track { is_held: Bool, by_motion: List<Map<Direction, Speed>> }
+// What one point does. For each motion that moves it, it has the turns of its link and the shifts
+// of the point itself that aren't zero, when the speed of the motion's lead is 1.
+pub data Track { is_held: Bool, by_motion: Map<Size, Map<Direction, Speed>> }
+
+pub spec fn Track.in_motion(self, index: Int) -> Map<Direction, Speed> {
+  @by_motion.get(index) else Map()
+}
+
+// A path from the ground to a link. For each motion, it says whether any joint on the path moves.
+// If none does, the link is still, and there's nothing to work out for its points.
+pub data Route { path: List<Step>, moves_in: List<Bool> }
 
 // However the links make these rates, the speeds are the point's, leaving out just the zeros.
 pub spec fn are_speeds_of(
@@ -57,37 +65,62 @@ pub spec fn stays_put(point: Int, mechanism: Mechanism, pose: Pose) -> Bool {
   }
 }
 
-pub fn track(mechanism: Mechanism, pose: Pose, point: Size, motions: [Motion]) -> Track {
-  proved require is_basis(motions, mechanism, pose)
+pub fn track(
+  mechanism: Mechanism,
+  pose: Pose,
+  point: Size,
+  routes: [Route],
+  motions: [Motion],
+) -> Track {
+  proved require is_basis(motions, mechanism, pose) and are_routes_of(routes, motions, mechanism)
   claim result.is_held == stays_put(point, mechanism, pose)
-  claim result.by_motion.size == motions.size
-  claim every index, motion in motions {
-    are_speeds_of(
-      result.by_motion[index],
-      point,
-      as_trial(motion.rates),
-      motion.lead,
-      mechanism,
-      pose,
-    )
-  }
+  claim every index, speeds in result.by_motion { index < motions.size and not speeds.is_empty() }
+  claim result.follows(point, motions.size, motions, mechanism, pose)
 
-  path = path_to(mechanism, point)
-  var is_held = true, by_motion = List<Map<Direction, Speed>>()
+  route = routes[mechanism.points[point].link]
+  var found = Track { is_held: true, by_motion: Map() }
   for index, motion in motions {
-    invariant by_motion.size == index
-
-    invariant is_held == every done in 0..index {
-      is_driven(motions[done], mechanism) or by_motion[done].is_empty()
+    invariant every done, speeds in found.by_motion { done < index and not speeds.is_empty() }
+    invariant found.follows(point, index, motions, mechanism, pose)
+    invariant found.is_held == every done in 0..index {
+      is_driven(motions[done], mechanism) or found.in_motion(done).is_empty()
     }
 
-    speeds = speeds_in(motion, mechanism, pose, point, path)
-    if not mechanism.joints[motion.lead].is_motor and not speeds.is_empty() { is_held = false }
-    by_motion.push(speeds)
+    if not route.moves_in[index] {
+      proof rests_in(motion, point, route.path, mechanism, pose)
+      continue
+    }
+
+    speeds = speeds_in(motion, mechanism, pose, point, route.path)
+    if speeds.is_empty() { continue }
+    if not mechanism.joints[motion.lead].is_motor { found.is_held = false }
+    found.by_motion[index] = speeds
   }
 
-  proof held_motions_decide(by_motion, point, path, motions, mechanism, pose)
-  Track { is_held, by_motion }
+  proof held_motions_decide(found, point, route.path, motions, mechanism, pose)
+  found
+}
+
+// It has the point's speeds in each of the first `count` motions.
+pub spec fn Track.follows(
+  self,
+  point: Int,
+  count: Int,
+  motions: [Motion],
+  mechanism: Mechanism,
+  pose: Pose,
+) -> Bool {
+  every index, motion in motions {
+    index >= count
+      or are_speeds_of(
+        @in_motion(index),
+        point,
+        as_trial(motion.rates),
+        motion.lead,
+        mechanism,
+        pose,
+      )
+  }
 }
 
 // The path leads from the ground to the point's link.
@@ -96,12 +129,45 @@ pub spec fn is_path_to(path: [Step], point: Int, mechanism: Mechanism) -> Bool {
   mechanism.ground is some(ground) and loops.is_walk(path, mechanism.joints, ground, declared.link)
 }
 
-pub fn path_to(mechanism: Mechanism, point: Size) -> List<Step> {
-  claim is_path_to(result, point, mechanism)
+spec fn Route.leads_to(self, link: Int, motions: [Motion], mechanism: Mechanism) -> Bool {
+  mechanism.ground is some(ground)
+    and loops.is_walk(@path, mechanism.joints, ground, link)
+    and @moves_in.size == motions.size
+    and every index, motion in motions {
+      @moves_in[index] or velocity.rests_along(as_trial(motion.rates), @path, mechanism)
+    }
+}
 
+pub spec fn are_routes_of(routes: [Route], motions: [Motion], mechanism: Mechanism) -> Bool {
+  every point in mechanism.points {
+    routes.get(point.link) is some(route) and route.leads_to(point.link, motions, mechanism)
+  }
+}
+
+// Returns a route to each link, unless there are no points.
+pub fn routes(mechanism: Mechanism, motions: [Motion]) -> List<Route> {
+  claim are_routes_of(result, motions, mechanism)
+
+  if mechanism.points.is_empty() { return [] }
   ground = mechanism.ground else panic("a mechanism with points has a ground")
-  loops.path_between(mechanism, ground, mechanism.points[point].link)
-    else panic("the reader refuses a loose link")
+  var found = List<Route?>.filled(mechanism.links.size, none)
+  found[ground] = Route { path: [], moves_in: List.filled(motions.size, false) }
+  for branch in loops.tree(mechanism, ground) {
+    invariant found.size == mechanism.links.size
+    invariant every link, known in found {
+      if known is some(route) { route.leads_to(link, motions, mechanism) }
+    }
+
+    before = found[branch.start] else panic("a branch starts at a link that's been reached")
+    found[branch.end] = Route {
+      path: before.path + [branch.step],
+      moves_in: List.filled_by(motions.size, index => {
+        before.moves_in[index] or not motions[index].rates[branch.step.joint].is_zero()
+      }),
+    }
+  }
+
+  found.map(route => route else panic("the reader refuses a loose link"))
 }
 
 fn speeds_in(

@@ -41,7 +41,7 @@ pub proof fn rests_with_joints(
   pose: Pose,
 ) {
   require is_path_to(path, point, mechanism)
-  require state.is_real(mechanism, pose) and is_still(state.rates, mechanism.joints)
+  require state.is_real(mechanism, pose) and velocity.rests_along(state.rates, path, mechanism)
   claim state.movement.of_point(point, mechanism, pose) == Velocity {}
 
   (ground, link) = (mechanism.ground else 0, mechanism.points[point].link)
@@ -52,6 +52,20 @@ pub proof fn rests_with_joints(
       path, ground, link, direction, state.movement, state.rates, mechanism, pose,
     )
     velocity.rest_adds_nothing(path, direction, state.rates, mechanism, pose)
+  }
+}
+
+pub proof fn rests_in(motion: Motion, point: Int, path: [Step], mechanism: Mechanism, pose: Pose) {
+  spec rates = as_trial(motion.rates)
+
+  require is_path_to(path, point, mechanism) and velocity.rests_along(rates, path, mechanism)
+
+  claim every movement: Movement {
+    if movement.has_rates(rates, mechanism, pose) {
+      movement.of_point(point, mechanism, pose) == Velocity {}
+    }
+  } by {
+    rests_with_joints(State { rates, movement }, point, path, mechanism, pose)
   }
 }
 
@@ -69,7 +83,7 @@ proof fn no_speeds_means_still(
 }
 
 proof fn held_motions_decide(
-  by_motion: [Map<Direction, Speed>],
+  found: Track,
   point: Int,
   path: [Step],
   motions: [Motion],
@@ -77,31 +91,28 @@ proof fn held_motions_decide(
   pose: Pose,
 ) {
   require is_basis(motions, mechanism, pose) and is_path_to(path, point, mechanism)
-  require by_motion.size == motions.size
-  require every index, motion in motions {
-    are_speeds_of(by_motion[index], point, as_trial(motion.rates), motion.lead, mechanism, pose)
-  }
+  require found.follows(point, motions.size, motions, mechanism, pose)
 
   claim stays_put(point, mechanism, pose) == every index, motion in motions {
-    is_driven(motion, mechanism) or by_motion[index].is_empty()
+    is_driven(motion, mechanism) or found.in_motion(index).is_empty()
   }
 
   if stays_put(point, mechanism, pose) {
     prove every index, motion in motions {
-      is_driven(motion, mechanism) or by_motion[index].is_empty()
+      is_driven(motion, mechanism) or found.in_motion(index).is_empty()
     } by {
       prove every movement: Movement {
         if not is_driven(motion, mechanism)
             and movement.has_rates(as_trial(motion.rates), mechanism, pose) {
-          by_motion[index].is_empty()
+          found.in_motion(index).is_empty()
         }
       } by {
         prove State { rates: as_trial(motion.rates), movement }.is_real(mechanism, pose)
-        no_speeds_means_still(by_motion[index], point, motion, movement, mechanism, pose)
+        no_speeds_means_still(found.in_motion(index), point, motion, movement, mechanism, pose)
       }
     }
   } else if every index, motion in motions {
-    is_driven(motion, mechanism) or by_motion[index].is_empty()
+    is_driven(motion, mechanism) or found.in_motion(index).is_empty()
   } {
     prove every state: State {
       if state.is_real(mechanism, pose) and holds_motors(state.rates, mechanism.joints) {

@@ -413,6 +413,13 @@ pub proof fn parts_are_vectors(parts: [Fraction], velocity: Velocity, pose: Pose
   claim velocity.drift.stands_for(parts[3..], kinematics.scale(pose))
 }
 
+// None of the joints that the steps cross is moving.
+pub spec fn rests_along(rates: Trial, steps: [Step], mechanism: Mechanism) -> Bool {
+  every step in steps {
+    step.joint >= mechanism.joints.size or rates.at(step.joint) == 0
+  }
+}
+
 pub proof fn rest_adds_nothing(
   steps: [Step],
   direction: Direction,
@@ -420,7 +427,7 @@ pub proof fn rest_adds_nothing(
   mechanism: Mechanism,
   pose: Pose,
 ) {
-  require freedoms.is_still(rates, mechanism.joints)
+  require rests_along(rates, steps, mechanism)
   claim gains(rates, mechanism, pose, direction).along(steps) == 0
 
   if steps.size > 0 {
