@@ -1,0 +1,64 @@
+#!/usr/bin/env python3
+# The order in which a mechanism's joints are listed should make little difference to its time.
+import math, random
+import timed
+
+
+def vault(n):
+    """A folding barrel vault of 2*n*n triangular panels, with a motor for each of its freedoms.
+    Returns its joints' lines, and the rest of its description."""
+
+    def corner(ring, k):
+        angle = math.pi * (k + ring % 2 / 2) / n
+        return round(500 * math.cos(angle), 6), round(500 * math.sin(angle), 6), 100 * ring
+
+    def words(numbers):
+        return " ".join(f"{x:.6f}" for x in numbers)
+
+    panels = []
+    for ring in range(n):
+        a, b = ring + ring % 2, ring + 1 - ring % 2
+        for k in range(n):
+            panels += [[(a, k), (a, k + 1), (b, k)], [(a, k + 1), (b, k + 1), (b, k)]]
+
+    first, joints, placed = {}, [], []
+    for i, (u, v, w) in enumerate(panels):
+        for edge in map(tuple, map(sorted, [(u, v), (v, w), (u, w)])):
+            if first.setdefault(edge, i) != i:
+                p, q = corner(*edge[0]), corner(*edge[1])
+                placed.append(f"h{len(joints)} at {words(p)} axis {words(y - x for x, y in zip(p, q))}")
+                joints.append(f"hinge h{len(joints)} L{first[edge]} L{i}")
+
+    sides = 0, 3 * n - 2, 3 * n - 1, 3 * n
+    motors = [i for i in range(len(joints)) if i <= 2 * n or (i - 5 * n + 2) % (6 * n - 2) in sides]
+    return joints, [*(f"motors h{i}" for i in motors), "pose open", *placed]
+
+
+def motions(report):
+    """The speeds in each motion, by the joint that leads it."""
+    found = {}
+    for line in report[: report.index("  Speeds relative to the motors:")]:
+        if line.startswith("    Motion "):
+            speeds = found[line.split()[-1]] = set()
+        elif line.startswith("      "):
+            speeds.add(line)
+
+    return found
+
+
+def check(name, joints, rest, orders):
+    """Each order has to give the same motions as the one that's given, in a like time."""
+    links = [f"links {link}" for link in sorted({link for line in joints for link in line.split()[2:]})]
+    given = timed.run(name, links + joints + rest)
+    expected = motions(given.lines)
+    for how, order in orders.items():
+        other = timed.run(f"{name}, {how}", links + order + rest, limit=3 * given.seconds + 1)
+        assert motions(other.lines) == expected, f"{name}, {how}: the motions differ"
+
+    return len(expected)
+
+
+rng = random.Random(1)
+joints, rest = vault(18)
+orders = {"shuffled": rng.sample(joints, len(joints)), "reversed": joints[::-1]}
+assert check("936 hinges", joints, rest, orders) == 69
