@@ -62,3 +62,23 @@ rng = random.Random(1)
 joints, rest = vault(18)
 orders = {"shuffled": rng.sample(joints, len(joints)), "reversed": joints[::-1]}
 assert check("936 hinges", joints, rest, orders) == 69
+
+
+def drawn_orders(joints):
+    turn, stride = rng.randrange(len(joints)), rng.randint(2, 50)
+    blocks = [joints[start : start + stride] for start in range(0, len(joints), stride)]
+    return {
+        "shuffled": rng.sample(joints, len(joints)),
+        f"backward from joint {turn}": joints[turn::-1] + joints[:turn:-1],
+        f"in strides of {stride}": [line for start in range(stride) for line in joints[start::stride]],
+        "shuffled in blocks": [line for block in rng.sample(blocks, len(blocks)) for line in block],
+    }
+
+
+# The same goes for any order, at other sizes and with some of the motors latched.
+for n, latch_count in (13, 0), (14, 3), (15, 1):
+    joints, rest = vault(n)
+    latched = rng.sample([line.split()[1] for line in rest if line.startswith("motors")], latch_count)
+    rest = [f"{line} latched" if line.split()[0] in latched else line for line in rest]
+    count = check(f"{len(joints)} hinges", joints, rest, drawn_orders(joints))
+    assert count == 4 * n - 3 - latch_count
