@@ -75,6 +75,18 @@ pub fn System.new(take is_motor: List<Bool>) -> System {
   System { is_motor, solved_for }
 }
 
+// The order of the equations makes no difference to the solutions, or to which joints are free.
+pub fn System.of(take equations: List<Equation>, take is_motor: List<Bool>) -> System {
+  claim result.is_motor == old is_motor
+  claim every rates: Trial {
+    result.allows(rates) == every equation in old equations { satisfies(rates, equation) }
+  }
+
+  var system = System(is_motor)
+  for equation in take equations { _ = system.add(equation) }
+  system
+}
+
 pub fn System.is_free(self, joint: Int) -> Bool { @solved_for[joint] is none }
 
 // Returns false if the equation is redundant, because it follows from those before it.
@@ -91,7 +103,7 @@ pub fn System.add(edit self, equation: [Integer]) -> Bool {
   }
 
   reduced = @reduce(equation)
-  pivot = choose_pivot(reduced, @is_motor) else {
+  pivot = choose_pivot(reduced.map(part => not part.is_zero()), @is_motor) else {
     prove every rates: Trial { satisfies(rates, reduced) } by {
       total_of_two(reduced, rates, -1, -2, reduced.size)
     }
@@ -138,23 +150,21 @@ fn System.reduce(self, equation: [Integer]) -> Equation {
 
 // A motor is the last resort, so that everything that can be is expressed in terms of the motors.
 // Otherwise the last joint is taken, which leaves those that were listed first free.
-fn choose_pivot(equation: [Integer], is_motor: [Bool]) -> Int? {
-  proved require equation.size == is_motor.size
+pub fn choose_pivot(has_joint: [Bool], is_motor: [Bool]) -> Int? {
+  proved require has_joint.size == is_motor.size
   claim if result is some(pivot) {
-    0 <= pivot < equation.size and entry(equation, pivot) != 0 and every joint in 0..equation.size {
-      entry(equation, joint) == 0 or is_motor[joint] or not is_motor[pivot]
+    0 <= pivot < has_joint.size and has_joint[pivot] and every joint in 0..has_joint.size {
+      not has_joint[joint] or is_motor[joint] or not is_motor[pivot]
     }
   } else {
-    every joint in 0..equation.size { entry(equation, joint) == 0 }
+    every joint in 0..has_joint.size { not has_joint[joint] }
   }
 
   var last_motor: Int? = none
-  for joint in reverse 0..equation.size {
-    invariant if last_motor is some(motor) {
-      0 <= motor < equation.size and entry(equation, motor) != 0
-    }
+  for joint in reverse 0..has_joint.size {
+    invariant if last_motor is some(motor) { 0 <= motor < has_joint.size and has_joint[motor] }
 
-    if equation[joint].is_zero() { continue }
+    if not has_joint[joint] { continue }
     if not is_motor[joint] { return joint }
     if last_motor is none { last_motor = joint }
   }
@@ -163,7 +173,7 @@ fn choose_pivot(equation: [Integer], is_motor: [Bool]) -> Int? {
 }
 
 // Combines `equation` with `using`, so that the joint `pivot` drops out of it.
-fn cancel(equation: [Integer], using: [Integer], pivot: Int) -> Equation {
+pub fn cancel(equation: [Integer], using: [Integer], pivot: Int) -> Equation {
   proved require equation.size == using.size and entry(using, pivot) != 0
   claim result.size == equation.size and entry(result, pivot) == 0
   claim every joint in 0..result.size {

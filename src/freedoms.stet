@@ -1,6 +1,8 @@
 // Works out how a mechanism can move at one pose, and whether its motors control it.
+import ./echelon { Echelon }
 import ./elimination { Equation, Rates, System, Trial, as_trial, entry, satisfies }
 import ./mechanism { Joint }
+import ./rehearsal
 
 // Each independent motion is led by a joint that's still in all the others.
 pub data Motion { lead: Size, rates: Rates }
@@ -55,7 +57,9 @@ pub spec fn are_independent(motions: [Motion]) -> Bool {
   }
 }
 
-pub fn solve(joints: [Joint], equations: [Equation]) -> Freedoms {
+// The first `from_loops` equations are those of loops. Any others are only brought in once those
+// are solved.
+pub fn solve(joints: [Joint], equations: [Equation], from_loops: Size) -> Freedoms {
   // Every motion satisfies every equation exactly, and moves its lead.
   claim every motion in result.driven + result.held { is_real(motion, joints, equations) }
 
@@ -95,8 +99,9 @@ pub fn solve(joints: [Joint], equations: [Equation]) -> Freedoms {
   // No redundant equation is missed.
   claim every index, flag in result.is_redundant { flag == follows_from_earlier(equations, index) }
 
-  var system = System(joints.map(joint => joint.is_motor)), is_redundant = List<Bool>()
-  for index, equation in equations {
+  is_motor = joints.map(joint => joint.is_motor)
+  var (system, is_redundant) = solve_loops(equations[..from_loops], is_motor)
+  for index in from_loops..equations.size {
     invariant every rates: Trial {
       system.allows(rates) == closes_loops(rates, equations[..index])
     }
@@ -112,7 +117,7 @@ pub fn solve(joints: [Joint], equations: [Equation]) -> Freedoms {
       flag == follows_from_earlier(equations, earlier)
     }
 
-    is_redundant.push(not system.add(equation))
+    is_redundant.push(not system.add(equations[index]))
   }
 
   var driven = List<Motion>(), held = List<Motion>()
@@ -151,6 +156,39 @@ pub fn solve(joints: [Joint], equations: [Equation]) -> Freedoms {
   }
 
   Freedoms { driven, held, is_redundant }
+}
+
+// Also returns whether each equation is redundant.
+fn solve_loops(equations: [Equation], is_motor: [Bool]) -> (System, List<Bool>) {
+  claim result.0.is_motor == is_motor and result.1.size == equations.size
+  claim every rates: Trial { result.0.allows(rates) == closes_loops(rates, equations) }
+  claim every rates: Trial {
+    if satisfies_needed(rates, equations, result.1) { result.0.allows(rates) }
+  }
+
+  claim every index, flag in result.1 { flag == follows_from_earlier(equations, index) }
+
+  var kept = Echelon(rehearsal.widths(equations, is_motor)), is_redundant = List<Bool>()
+  for index, equation in equations {
+    invariant every rates: Trial {
+      kept.allows(rates) == closes_loops(rates, equations[..index])
+    }
+
+    invariant every rates: Trial {
+      if satisfies_needed(rates, equations[..index], is_redundant) { kept.allows(rates) }
+    }
+
+    invariant is_redundant.size == index
+
+    // What's kept stands for the equations so far, so one that's turned down follows from those.
+    invariant every earlier, flag in is_redundant {
+      flag == follows_from_earlier(equations, earlier)
+    }
+
+    is_redundant.push(not kept.add(equation))
+  }
+
+  (System.of(kept.into_equations(), is_motor), is_redundant)
 }
 
 // The motion is a solution that moves its lead, and no other free joint.

@@ -6,10 +6,9 @@ import ./velocity
 fn freedoms_of(text: Str) -> Freedoms {
   description = reader.read(text)
   mechanism = description.mechanism
-  solve(
-    mechanism.joints,
-    velocity.equations(mechanism, loops.find(mechanism), description.poses[0]),
-  )
+  closed_loops = loops.find(mechanism)
+  equations = velocity.equations(mechanism, closed_loops, description.poses[0])
+  solve(mechanism.joints, equations, 6 * closed_loops.size)
 }
 
 // The crank is at the origin, the rocker turns about (4, 0), and the coupler joins B to C.
