@@ -184,8 +184,10 @@ pub fn cancel(equation: [Integer], using: [Integer], pivot: Int) -> Equation {
     if satisfies(rates, using) { satisfies(rates, result) == satisfies(rates, equation) }
   }
 
-  scale = using[pivot]
-  amount = equation[pivot]
+  // A factor that these two share would only have to be divided out of every coefficient.
+  shared = integers.gcd(using[pivot], equation[pivot])
+  scale = integers.divide_exactly(using[pivot], shared)
+  amount = integers.divide_exactly(equation[pivot], shared)
   combined = List.filled_by(equation.size, joint => {
     if equation[joint].is_zero() and using[joint].is_zero() { return integers.zero() }
     scale.mul(equation[joint]).sub(amount.mul(using[joint]))
