@@ -82,3 +82,8 @@ for n, latch_count in (13, 0), (14, 3), (15, 1):
     rest = [f"{line} latched" if line.split()[0] in latched else line for line in rest]
     count = check(f"{len(joints)} hinges", joints, rest, drawn_orders(joints))
     assert count == 4 * n - 3 - latch_count
+
+# Latches are listed in the order of their joints, which shouldn't matter either.
+joints, rest = vault(13)
+rest = [f"{line} latched" if " axis " in line else line for line in rest]
+assert check("481 latches", joints, rest, {"reversed": joints[::-1], **drawn_orders(joints)}) == 0
