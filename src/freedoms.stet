@@ -10,7 +10,7 @@ pub data Motion { lead: Size, rates: Rates }
 pub data Freedoms {
   driven: List<Motion>,      // the independent motions that a motor leads
   held: List<Motion>,        // the rest of them, in which every motor is still
-  is_redundant: List<Bool>,  // for each equation, whether it follows from those before it
+  is_redundant: List<Bool>,  // for each loop equation, whether it follows from those before it
 }
 
 pub fn Freedoms.is_controlled(self) -> Bool { @held.is_empty() }
@@ -57,9 +57,10 @@ pub spec fn are_independent(motions: [Motion]) -> Bool {
   }
 }
 
-// The first `from_loops` equations are those of loops. Any others are only brought in once those
-// are solved.
+// The first `from_loops` equations are those of loops, and the rest are those of latches.
 pub fn solve(joints: [Joint], equations: [Equation], from_loops: Size) -> Freedoms {
+  require from_loops <= equations.size
+
   // Every motion satisfies every equation exactly, and moves its lead.
   claim every motion in result.driven + result.held { is_real(motion, joints, equations) }
 
@@ -91,34 +92,21 @@ pub fn solve(joints: [Joint], equations: [Equation], from_loops: Size) -> Freedo
   }
 
   // All the redundant equations could be dropped at once, and no new motion would appear.
-  claim result.is_redundant.size == equations.size
+  claim result.is_redundant.size == from_loops
   claim every rates: Trial {
-    if satisfies_needed(rates, equations, result.is_redundant) { closes_loops(rates, equations) }
+    if satisfies_needed(rates, equations[..from_loops], result.is_redundant) {
+      closes_loops(rates, equations[..from_loops])
+    }
   }
 
   // No redundant equation is missed.
   claim every index, flag in result.is_redundant { flag == follows_from_earlier(equations, index) }
 
   is_motor = joints.map(joint => joint.is_motor)
-  var (system, is_redundant) = solve_loops(equations[..from_loops], is_motor)
-  for index in from_loops..equations.size {
-    invariant every rates: Trial {
-      system.allows(rates) == closes_loops(rates, equations[..index])
-    }
-
-    invariant every rates: Trial {
-      if satisfies_needed(rates, equations[..index], is_redundant) { system.allows(rates) }
-    }
-
-    invariant is_redundant.size == index
-
-    // The system is the equations so far, so one that it turns down follows from those.
-    invariant every earlier, flag in is_redundant {
-      flag == follows_from_earlier(equations, earlier)
-    }
-
-    is_redundant.push(not system.add(equations[index]))
-  }
+  widths = rehearsal.widths(equations[..from_loops], is_motor)
+  var (system, is_redundant) = solve_loops(equations[..from_loops], widths, is_motor)
+  add_latches(edit system, equations[from_loops..], widths)
+  prove every rates: Trial { system.allows(rates) == closes_loops(rates, equations) }
 
   var driven = List<Motion>(), held = List<Motion>()
   for lead, joint in joints {
@@ -159,7 +147,7 @@ pub fn solve(joints: [Joint], equations: [Equation], from_loops: Size) -> Freedo
 }
 
 // Also returns whether each equation is redundant.
-fn solve_loops(equations: [Equation], is_motor: [Bool]) -> (System, List<Bool>) {
+fn solve_loops(equations: [Equation], widths: [Size], is_motor: [Bool]) -> (System, List<Bool>) {
   claim result.0.is_motor == is_motor and result.1.size == equations.size
   claim every rates: Trial { result.0.allows(rates) == closes_loops(rates, equations) }
   claim every rates: Trial {
@@ -168,7 +156,7 @@ fn solve_loops(equations: [Equation], is_motor: [Bool]) -> (System, List<Bool>) 
 
   claim every index, flag in result.1 { flag == follows_from_earlier(equations, index) }
 
-  var kept = Echelon(rehearsal.widths(equations, is_motor)), is_redundant = List<Bool>()
+  var kept = Echelon(widths), is_redundant = List<Bool>()
   for index, equation in equations {
     invariant every rates: Trial {
       kept.allows(rates) == closes_loops(rates, equations[..index])
@@ -189,6 +177,30 @@ fn solve_loops(equations: [Equation], is_motor: [Bool]) -> (System, List<Bool>) 
   }
 
   (System.of(kept.into_equations(), is_motor), is_redundant)
+}
+
+// Those nearest the leads come first. They're quick to add, and leave less for the others to stop.
+fn add_latches(edit system: System, latches: [Equation], widths: [Size]) {
+  claim system.is_motor == old system.is_motor
+  claim every rates: Trial {
+    system.allows(rates) == ((old system).allows(rates) and closes_loops(rates, latches))
+  }
+
+  latched = latches.map(
+    latch => latch.find_where(part => not part.is_zero()) else panic("a latch stops a joint")
+  )
+  order = List.filled_by(latches.size, index => index).sorted_by(index => widths[latched[index]])
+  prove every index in 0..latches.size { order.has(index) }
+  for done, index in order {
+    invariant system.is_motor == old system.is_motor
+    invariant every rates: Trial {
+      system.allows(rates)
+        == ((old system).allows(rates)
+          and every i in 0..done { satisfies(rates, latches[order[i]]) })
+    }
+
+    _ = system.add(latches[index])
+  }
 }
 
 // The motion is a solution that moves its lead, and no other free joint.
