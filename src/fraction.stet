@@ -49,6 +49,10 @@ pub fn Fraction.add(self, other: Fraction) -> Fraction {
     @denominator.value() * other.denominator.value(),
   )
 
+  if @denominator == other.denominator {
+    return Fraction(@numerator.add(other.numerator), @denominator)
+  }
+
   // Only a factor that the denominators share can cancel. That's short if either of them is, and
   // looking for one in the whole of a long sum would take far longer than adding.
   shared = integers.gcd(@denominator, other.denominator)
