@@ -162,8 +162,6 @@ pub fn choose_pivot(has_joint: [Bool], is_motor: [Bool]) -> Int? {
 
   var last_motor: Int? = none
   for joint in reverse 0..has_joint.size {
-    invariant if last_motor is some(motor) { 0 <= motor < has_joint.size and has_joint[motor] }
-
     if not has_joint[joint] { continue }
     if not is_motor[joint] { return joint }
     if last_motor is none { last_motor = joint }

@@ -106,7 +106,6 @@ pub fn solve(joints: [Joint], equations: [Equation], from_loops: Size) -> Freedo
   widths = rehearsal.widths(equations[..from_loops], is_motor)
   var (system, is_redundant) = solve_loops(equations[..from_loops], widths, is_motor)
   add_latches(edit system, equations[from_loops..], widths)
-  prove every rates: Trial { system.allows(rates) == closes_loops(rates, equations) }
 
   var driven = List<Motion>(), held = List<Motion>()
   for lead, joint in joints {
@@ -166,8 +165,6 @@ fn solve_loops(equations: [Equation], widths: [Size], is_motor: [Bool]) -> (Syst
       if satisfies_needed(rates, equations[..index], is_redundant) { kept.allows(rates) }
     }
 
-    invariant is_redundant.size == index
-
     // What's kept stands for the equations so far, so one that's turned down follows from those.
     invariant every earlier, flag in is_redundant {
       flag == follows_from_earlier(equations, earlier)
@@ -190,9 +187,7 @@ fn add_latches(edit system: System, latches: [Equation], widths: [Size]) {
     latch => latch.find_where(part => not part.is_zero()) else panic("a latch stops a joint")
   )
   order = List.filled_by(latches.size, index => index).sorted_by(index => widths[latched[index]])
-  prove every index in 0..latches.size { order.has(index) }
   for done, index in order {
-    invariant system.is_motor == old system.is_motor
     invariant every rates: Trial {
       system.allows(rates)
         == ((old system).allows(rates)

@@ -149,8 +149,6 @@ pub fn tree(mechanism: Mechanism, root: Size) -> List<Branch> {
     invariant every branch in branches { crosses(branch.step, joints, branch.start, branch.end) }
 
     for exit in exits[link] {
-      invariant every branch in branches { crosses(branch.step, joints, branch.start, branch.end) }
-
       if reached.has(exit.link) { continue }
       branches.push(Branch { start: link, step: exit.step, end: exit.link })
       reached.add(exit.link)

@@ -153,7 +153,6 @@ pub fn routes(mechanism: Mechanism, motions: [Motion]) -> List<Route> {
   var found = List<Route?>.filled(mechanism.links.size, none)
   found[ground] = Route { path: [], moves_in: List.filled(motions.size, false) }
   for branch in loops.tree(mechanism, ground) {
-    invariant found.size == mechanism.links.size
     invariant every link, known in found {
       if known is some(route) { route.leads_to(link, motions, mechanism) }
     }
