@@ -26,7 +26,8 @@ def vault(n):
         for edge in map(tuple, map(sorted, [(u, v), (v, w), (u, w)])):
             if first.setdefault(edge, i) != i:
                 p, q = corner(*edge[0]), corner(*edge[1])
-                placed.append(f"h{len(joints)} at {words(p)} axis {words(y - x for x, y in zip(p, q))}")
+                axis = [y - x for x, y in zip(p, q)]
+                placed.append(f"h{len(joints)} at {words(p)} axis {words(axis)}")
                 joints.append(f"hinge h{len(joints)} L{first[edge]} L{i}")
 
     sides = 0, 3 * n - 2, 3 * n - 1, 3 * n
@@ -48,7 +49,7 @@ def motions(report):
 
 def check(name, joints, rest, orders):
     """Each order has to give the same motions as the one that's given, in a like time."""
-    links = [f"links {link}" for link in sorted({link for line in joints for link in line.split()[2:]})]
+    links = sorted({f"links {link}" for line in joints for link in line.split()[2:]})
     given = timed.run(name, links + joints + rest)
     expected = motions(given.lines)
     for how, order in orders.items():
@@ -70,7 +71,7 @@ def drawn_orders(joints):
     return {
         "shuffled": rng.sample(joints, len(joints)),
         f"backward from joint {turn}": joints[turn::-1] + joints[:turn:-1],
-        f"in strides of {stride}": [line for start in range(stride) for line in joints[start::stride]],
+        f"in strides of {stride}": [line for i in range(stride) for line in joints[i::stride]],
         "shuffled in blocks": [line for block in rng.sample(blocks, len(blocks)) for line in block],
     }
 
@@ -78,7 +79,8 @@ def drawn_orders(joints):
 # The same goes for any order, at other sizes and with some of the motors latched.
 for n, latch_count in (13, 0), (14, 3), (15, 1):
     joints, rest = vault(n)
-    latched = rng.sample([line.split()[1] for line in rest if line.startswith("motors")], latch_count)
+    motors = [line.split()[1] for line in rest if line.startswith("motors")]
+    latched = rng.sample(motors, latch_count)
     rest = [f"{line} latched" if line.split()[0] in latched else line for line in rest]
     count = check(f"{len(joints)} hinges", joints, rest, drawn_orders(joints))
     assert count == 4 * n - 3 - latch_count
