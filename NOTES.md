@@ -11,6 +11,7 @@ None.
 5. A constraint is called redundant only if the others already enforce it.
 6. The results for a pose depend on that pose alone, and say that they promise nothing beyond it.
 7. A description with a mistake in it is refused, and nothing is guessed or rounded to make it fit.
+   README.md lists the mistakes that the description itself can't show.
 8. With the efforts given, the motors' power and the loads' add to exactly zero in every possible
    motion. Loads are NOT BALANCED only if no efforts could do that.
 9. A point is called held only if it can't move or turn while the motors are held.

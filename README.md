@@ -148,11 +148,32 @@ With that line in the description above, the pose's report begins:
   poses.
 
 ## Speed
-A scissor lift of 1,000 joints takes about 0.1 s and 100 MB, and memory grows with the square of the
-number of joints. Tangled loops make the exact numbers long: 1,000 skew hinges that were placed at
-random, in 165 loops, took 25 s. A loaded point on each of the lift's 668 bars makes it take 0.7 s. The
-report grows with the points times the motions: a chain of 1,000 hinges with a point on every link
-prints 165 MB, in 15 s and 1.2 GB.
+| Description | Time | Memory |
+|-|-|-|
+| A scissor lift of 1,000 joints | 0.2 s | 100 MB |
+| The same, with a loaded point on each of its 668 bars | 0.6 s | 100 MB |
+| A folding vault of 936 hinges and 69 motors, listed in order, reversed or shuffled | 3 to 5 s | 130 MB |
+| 4,096 separate sliders, each with a loaded point | 1 s | 560 MB |
+| A dish with 8,000 loads, written as fractions with unlike denominators | 1 s | 30 MB |
+| 1,000 skew hinges that were placed at random, in 165 loops | 3 to 7 s | 75 MB |
+
+These kinds of description are still slow:
+- **Thousands of joints.** Memory grows with the square of their number. A lift of 5,000 takes 5 s
+  and 2.3 GB.
+- **Long exact answers.** Tangled loops make the numbers long, and more digits in the positions make
+  them longer. So do motions that are led from scattered joints, and latches far from the motors.
+  Without the right motors, the joints that were declared first lead the motions, so their order
+  matters: the vault with no motors takes 4 s in order, but 41 s shuffled, for a report of 414 MB.
+- **A large mechanism that's locked by its own joints, listed in a poor order.** The vault with each
+  motor braced by an extra hinge takes 0.3 s in order, 8 s reversed and 21 s shuffled. It helps to
+  list the joints outward from where it's held.
+- **Many points that each move in many motions,** since the report has them all. A chain of 1,000
+  hinges with a point on every link prints 176 MB, in 9 s and 1.2 GB. The vault with a weight on
+  every panel prints 209 MB, in 14 s.
+- **Thousands of points, each hundreds of moving joints from the ground.** The lift of 5,000 joints
+  with a loaded point on every bar takes 16 s.
+- **Tens of thousands of loads with unlike denominators.** The dish with 32,000 takes 11 s. Decimals
+  are far quicker.
 
 ## What's proved
 The proofs cover working out the answers. Reading the description is only tested, and so is printing
@@ -192,8 +213,8 @@ Stet's own libraries as given.
 
 ## What's checked as it runs
 The program would stop if one of these failed: that a common factor leaves no remainder, that an
-index is in range, that a joint's two links differ and are in the list of links, and that each point
-has a ground and joints that lead to it.
+index is in range, that a joint's two links differ and are in the list of links, and that if there
+are points, there's a ground and joints that lead from it to every link.
 
 ## What's only tested
 - **Reading:** which descriptions are accepted, which mistake is reported, and that each name, motor,
@@ -207,6 +228,8 @@ has a ground and joints that lead to it.
   line and its names, each motion's heading, and the figures after "about".
 - **The choices that NOTES.md lists:** which loops are used and in what order, which joints lead the
   motions, and how far a square root is simplified. So is that fractions are in lowest terms.
+- **Speed:** scripts in test/ time the vault in many orders, many points with many motions, and long
+  sums of fractions. They need Python 3.11 or later.
 
 The tests check every line of the report for generated mechanisms, with latches and without, against
 a separate model. That follows each link's velocity, and only uses the printed loops to name their
