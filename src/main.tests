@@ -1,32 +1,71 @@
 // These tests run the real main on a simulated machine.
 import server/scenarios { CommandResult, run_command, start_command }
 
-const four_bar: [u8] = embed "../examples/four-bar.txt"
-const four_bar_report: [u8] = embed "../test/four-bar.out"
+// Each test/reports/NAME.out is the report on NAME.txt, which is beside it or in examples/.
+const reports = embed "../test/reports/"
+const examples = embed "../examples/"
 
-fn with_tool(scene: fn()) {
-  scenarios.run(main, autostart: false, files: [("four-bar.txt", four_bar.utf8_lossy())], scene)
+fn file(name: Str) -> Text {
+  files = reports[..] + examples
+  (_, bytes) = files.first_where(((other, _)) => other == name) else panic("there's no {name}")
+  bytes.utf8_lossy()
 }
 
-test "reads a file or standard input" with scenarios {
-  with_tool(() => {
-    expected = CommandResult { stdout: four_bar_report.utf8_lossy() }
-    expect run_command("four-bar.txt") == expected
-    expect run_command(each("", "-"), input: four_bar.utf8_lossy()) == expected
+// A description with no report is listed too, so that it fails the test.
+fn report_names() -> List<Text> {
+  Set.of(reports.map(((name, _)) => "{name.cut('.').0}")).keys()
+}
+
+fn with_tool(description: Str, scene: fn()) {
+  scenarios.run(main, autostart: false, files: [("mechanism.txt", "{description}")], scene)
+}
+
+test "prints each report in test/reports, from a file or standard input" with scenarios {
+  name = each(report_names())
+  description = file("{name}.txt")
+  expected = CommandResult { stdout: file("{name}.out") }
+  with_tool(description, () => {
+    expect run_command("mechanism.txt") == expected
+    expect run_command("", input: description) == expected
+    expect run_command("-", input: description) == expected
   })
 }
 
-test "a mistake in the last pose stops the whole report" with scenarios {
-  with_tool(() => {
-    expect run_command("", input: "{four_bar.utf8_lossy()}pose empty\n")
-      == CommandResult { exit_code: 1, stderr: "freedoms: line 20: this pose doesn't place A\n" }
-    expect run_command("", input: "")
-      == CommandResult { exit_code: 1, stderr: "freedoms: there's no joint\n" }
+const arm = "links base arm\nhinge elbow base arm\nmotors elbow\n"
+const elbow = "  elbow at 0 0 0 axis 0 0 1\n"
+const door = "links wall door\nhinge pivot wall door\nground wall\npoint knob door\npose shut\n"
+
+test "a mistake stops the whole report, even if it's in the last pose" with scenarios {
+  (description, message) = each(
+    ("", "there's no joint"),
+    ("{file("four-bar.txt")}pose empty\n", "line 20: this pose doesn't place A"),
+    (
+      "{arm}point tip arm\npoint hub arm\npose p\n{elbow}  tip at 1 0 0\n  hub at 0 0 0\n",
+      "line 4: points need a ground, so name the fixed link with `ground LINK`",
+    ),
+    (
+      "{arm}ground base\npoint tip arm\npose p\n{elbow}  tip at 1 0 0\npose q\n{elbow}",
+      "line 9: this pose doesn't place tip",
+    ),
+    ("{arm}ground base\npoint elbow arm\npose p\n{elbow}", "line 5: there's already a joint elbow"),
+    (
+      "{door}  pivot at 0 0 0 axis 0 0 1\n  knob at 1 0 1 latched\n",
+      "line 7: knob is a point, so it can't be latched",
+    ),
+    (
+      "{door}  pivot at 0 0 0 latched axis 0 0 1\n  knob at 1 0 1\n",
+      "line 6: `latched` has to come once, and last",
+    ),
+  )
+
+  with_tool(description, () => {
+    expect run_command("", input: description)
+      == CommandResult { exit_code: 1, stderr: "freedoms: {message}\n" }
   })
 }
 
 test "a wrong command line exits with 2" with scenarios {
-  with_tool(() => {
+  with_tool("", () => {
     expect run_command("x")
       == CommandResult { exit_code: 2, stderr: "freedoms: \"x\": no such file or folder\n" }
     expect run_command("--nonsense").exit_code == 2
@@ -35,7 +74,7 @@ test "a wrong command line exits with 2" with scenarios {
 }
 
 test "the help's example has a latch, a point and a load, and can be run" with scenarios {
-  with_tool(() => {
+  with_tool("", () => {
     help = run_command("--help").stdout
     example = help.split_text("\n\n").list()[1]
     output = run_command("", input: example).stdout
@@ -45,8 +84,8 @@ test "the help's example has a latch, a point and a load, and can be run" with s
 }
 
 test "a reader that goes away ends the tool with 141" with scenarios {
-  with_tool(() => {
-    process = start_command("four-bar.txt")
+  with_tool(file("four-bar.txt"), () => {
+    process = start_command("mechanism.txt")
     process.close_output()
     expect process.wait_for_exit(1m) == 141
   })
@@ -54,21 +93,14 @@ test "a reader that goes away ends the tool with 141" with scenarios {
 
 // Changes one byte of a valid description, or cuts it short there.
 test "a damaged description is refused or analyzed, with no panic" (position: u16, new_byte: u8?) {
-  var input = each(
-    copy four_bar,
-    report_file("piston.txt").into_bytes(),
-    report_file("stowed-arm.txt").into_bytes(),
-  )
+  var input = file(each("four-bar.txt", "piston.txt", "stowed-arm.txt")).into_bytes()
   index = Int(position) % input.size
   if new_byte is some(byte) { input[index] = byte } else { input.truncate(index) }
   description = reader.read(input) catch _ { return }
   expect report.of(description).count("this pose alone") == description.poses.size
 }
 
-const rover_mast: [u8] = embed "../examples/rover-mast.txt"
-const bennett: [u8] = embed "../examples/bennett.txt"
-
-fn outline(description: [u8]) -> List<Text> {
+fn outline(description: Str) -> List<Text> {
   starts = ["Freedoms by", "Pose", "Independent", "Redundant"]
   text = report.of(reader.read(description))
   text.lines()
@@ -77,7 +109,7 @@ fn outline(description: [u8]) -> List<Text> {
 }
 
 test "a Sarrus linkage moves although its count is 0, and wobbles when straight unless latched" {
-  expect outline(rover_mast) == [
+  expect outline(file("rover-mast.txt")) == [
     "Freedoms by counting joints: 0",
     "Pose half raised: controlled",
     "Independent motions: 1",
@@ -92,7 +124,7 @@ test "a Sarrus linkage moves although its count is 0, and wobbles when straight 
 }
 
 test "a Bennett linkage moves only with its exact geometry" {
-  expect outline(bennett) == [
+  expect outline(file("bennett.txt")) == [
     "Freedoms by counting joints: -2",
     "Pose as designed: controlled",
     "Independent motions: 1",
@@ -103,111 +135,17 @@ test "a Bennett linkage moves only with its exact geometry" {
   ]
 }
 
-// Each NAME.txt is a description, and NAME.out is its report.
-const reports = embed "../test/reports/"
-
-fn report_file(name: Str) -> Text {
-  (_, bytes) = reports.first_where(((file, _)) => file == name) else panic("it's in test/reports")
-  bytes.utf8_lossy()
-}
-
-test "reports on points and loads" with scenarios {
-  name = each(
-    "mast",
-    "piston",
-    "motors-in-step",
-    "tilted-arm",
-    "unreserved-words",
-    "four-sliders",
-    "dish",
-  )
-  with_tool(() => {
-    expect run_command("", input: report_file("{name}.txt"))
-      == CommandResult { stdout: report_file("{name}.out") }
-  })
-}
-
-test "a mistake about a point stops the whole report" with scenarios {
-  arm = "links base arm\nhinge elbow base arm\nmotors elbow\n"
-  elbow = "  elbow at 0 0 0 axis 0 0 1\n"
-  (rest, message) = each(
-    (
-      "point tip arm\npoint hub arm\npose p\n{elbow}  tip at 1 0 0\n  hub at 0 0 0\n",
-      "line 4: points need a ground, so name the fixed link with `ground LINK`",
-    ),
-    (
-      "ground base\npoint tip arm\npose p\n{elbow}  tip at 1 0 0\npose q\n{elbow}",
-      "line 9: this pose doesn't place tip",
-    ),
-    ("ground base\npoint elbow arm\npose p\n{elbow}", "line 5: there's already a joint elbow"),
-  )
-
-  with_tool(() => {
-    expect run_command("", input: arm + rest)
-      == CommandResult { exit_code: 1, stderr: "freedoms: {message}\n" }
-  })
-}
-
-test "reports on poses with latches" with scenarios {
-  name = each(
-    "latched-mast",
-    "parked-piston",
-    "latched-dead-center",
-    "stowed-arm",
-    "latched-flap",
-    "latched-as-a-name",
-    "latched-five-bar",
-  )
-  with_tool(() => {
-    expect run_command("", input: report_file("{name}.txt"))
-      == CommandResult { stdout: report_file("{name}.out") }
-  })
-}
-
-test "a misplaced `latched` stops the whole report" with scenarios {
-  door = "links wall door\nhinge pivot wall door\nground wall\npoint knob door\npose shut\n"
-  (rest, message) = each(
-    (
-      "  pivot at 0 0 0 axis 0 0 1\n  knob at 1 0 1 latched\n",
-      "line 7: knob is a point, so it can't be latched",
-    ),
-    (
-      "  pivot at 0 0 0 latched axis 0 0 1\n  knob at 1 0 1\n",
-      "line 6: `latched` has to come once, and last",
-    ),
-  )
-
-  with_tool(() => {
-    expect run_command("", input: door + rest)
-      == CommandResult { exit_code: 1, stderr: "freedoms: {message}\n" }
-  })
-}
-
-test "reports on a vault, with its hinges in either order" with scenarios {
-  name = each("small-vault", "small-vault-reversed")
-  with_tool(() => {
-    expect run_command("", input: report_file("{name}.txt"))
-      == CommandResult { stdout: report_file("{name}.out") }
-  })
-}
-
-// README.md warns of the mistakes in the next three tests.
-test "a rounded axis and a last line with no ending are taken as written" with scenarios {
-  name = each("bent-bennett", "no-line-ending")
-  with_tool(() => {
-    expect run_command("", input: report_file("{name}.txt"))
-      == CommandResult { stdout: report_file("{name}.out") }
-  })
-}
-
+// README.md warns of the mistakes in the next two tests, and of those in the reports on
+// bent-bennett.txt and no-line-ending.txt.
 test "a pose that stretches two links is taken as written" {
+  four_bar = file("four-bar.txt")
   expect outline(four_bar).has("Pose folded flat: NOT CONTROLLED")
   expect outline(four_bar.replace("C at 5 0 0", "C at 5 1 0")).has("Pose folded flat: controlled")
 }
 
 test "a file that's cut short in a number is taken as written" with scenarios {
-  whole = rover_mast.utf8_lossy()
-  with_tool(() => {
+  whole = file("rover-mast.txt")
+  with_tool(whole, () => {
     expect run_command("", input: whole).stdout.contains("\n    front-foot = -400\n")
     cut = run_command("", input: "{whole.cut_text("-50").0}-5")
     expect cut.exit_code == 0 and cut.stderr == "" and cut.stdout.count("\nPose ") == 1

@@ -20,7 +20,7 @@ expect_text() {
 
 here=$(dirname "$0")
 expect_exit 0 "$PROGRAM" "$here/../examples/four-bar.txt"
-diff "$here/four-bar.out" out
+diff "$here/reports/four-bar.out" out
 
 echo 'hinge A' > broken
 expect_exit 1 "$PROGRAM" broken
