@@ -38,6 +38,15 @@ const door = "links wall door\nhinge pivot wall door\nground wall\npoint knob do
 test "a mistake stops the whole report, even if it's in the last pose" with scenarios {
   (description, message) = each(
     ("", "there's no joint"),
+    (
+      "links a b\nslider S a b\n# the drive\rmotors S\npose p\n  S axis 1 0 0\n",
+      "line 3: this line has a line break that isn't LF or CR LF",
+    ),
+    (
+      "links base arm\nhinge elbow base arm\npoint tip arm\nlinks spare\npose p\n"
+        + "  elbow at 0 0 0 axis 0 0 0\n",
+      "line 4: no joints connect spare to base",
+    ),
     ("{file("four-bar.txt")}pose empty\n", "line 20: this pose doesn't place A"),
     (
       "{arm}point tip arm\npoint hub arm\npose p\n{elbow}  tip at 1 0 0\n  hub at 0 0 0\n",
@@ -66,8 +75,9 @@ test "a mistake stops the whole report, even if it's in the last pose" with scen
 
 test "a wrong command line exits with 2" with scenarios {
   with_tool("", () => {
-    expect run_command("x")
-      == CommandResult { exit_code: 2, stderr: "freedoms: \"x\": no such file or folder\n" }
+    name = each("x", "absent.txt")
+    expect run_command(name)
+      == CommandResult { exit_code: 2, stderr: "freedoms: \"{name}\": no such file or folder\n" }
     expect run_command("--nonsense").exit_code == 2
     expect run_command("--help").stdout.contains("hinge shoulder ground arm")
   })
