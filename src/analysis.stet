@@ -213,7 +213,7 @@ pub fn of(mechanism: Mechanism, closed_loops: [Loop], pose: Pose) -> Analysis {
   }
 
   equations = velocity.equations(mechanism, closed_loops, pose)
-  found = freedoms.solve(mechanism.joints, equations, 6 * closed_loops.size)
+  found = freedoms.solve(mechanism.joints, equations, pose.latched_joints())
   prove every number in 0..6 * closed_loops.size {
     found.is_redundant[number] == is_enforced_already(number, closed_loops, mechanism, pose)
   } by {

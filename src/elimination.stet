@@ -126,6 +126,23 @@ pub fn System.add(edit self, equation: [Integer]) -> Bool {
   true
 }
 
+// Adds the equation which says that this joint's rate is zero.
+pub fn System.stop(edit self, joint: Size) {
+  require joint < @is_motor.size
+  claim @is_motor == old @is_motor
+  claim every rates: Trial {
+    @allows(rates) == ((old self).allows(rates) and rates.at(joint) == 0)
+  }
+
+  var equation = List.filled(@is_motor.size, integers.zero())
+  equation[joint] = integers.one()
+  prove every rates: Trial { satisfies(rates, equation) == (rates.at(joint) == 0) } by {
+    total_of_two(equation, rates, joint, -1, equation.size)
+  }
+
+  _ = @add(equation)
+}
+
 // Rewrites an equation in terms of the free joints.
 fn System.reduce(self, equation: [Integer]) -> Equation {
   proved require equation.size == @is_motor.size

@@ -23,6 +23,14 @@ test "a motor stays free for as long as it can" {
   expect system.is_free(1) and not system.is_free(2)
 }
 
+test "a joint that's stopped stops those that follow it, and no other" {
+  var system = System([true, false, false])
+  expect system.add(equation([2, 3, 0]))
+  system.stop(1)
+  expect not system.is_free(0) and not system.is_free(1)
+  expect "{system.solution(2)}" == "[0, 0, 1]"
+}
+
 type Small = Int where -3 <= it <= 3
 
 test "every solution satisfies every equation" (rows: List<[Small; 5]>, is_motor: [Bool; 5]) {

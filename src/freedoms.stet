@@ -21,6 +21,14 @@ pub spec fn closes_loops(rates: Trial, equations: [Equation]) -> Bool {
   every equation in equations { satisfies(rates, equation) }
 }
 
+spec fn stops_joints(rates: Trial, latched: [Size]) -> Bool {
+  every joint in latched { rates.at(joint) == 0 }
+}
+
+spec fn is_allowed(rates: Trial, equations: [Equation], latched: [Size]) -> Bool {
+  closes_loops(rates, equations) and stops_joints(rates, latched)
+}
+
 pub spec fn is_still(rates: Trial, joints: [Joint]) -> Bool {
   every index in 0..joints.size { rates.at(index) == 0 }
 }
@@ -41,9 +49,9 @@ pub spec fn follows_from_earlier(equations: [Equation], index: Int) -> Bool {
   }
 }
 
-spec fn is_real(motion: Motion, joints: [Joint], equations: [Equation]) -> Bool {
+spec fn is_real(motion: Motion, joints: [Joint], equations: [Equation], latched: [Size]) -> Bool {
   motion.rates.size == joints.size
-    and closes_loops(as_trial(motion.rates), equations)
+    and is_allowed(as_trial(motion.rates), equations, latched)
     and entry(motion.rates, motion.lead) > 0
 }
 
@@ -57,17 +65,19 @@ pub spec fn are_independent(motions: [Motion]) -> Bool {
   }
 }
 
-// The first `from_loops` equations are those of loops, and the rest are those of latches.
-pub fn solve(joints: [Joint], equations: [Equation], from_loops: Size) -> Freedoms {
-  require from_loops <= equations.size
+// Finds the motions that satisfy the loops' equations, and leave the latched joints still.
+pub fn solve(joints: [Joint], equations: [Equation], latched: [Size]) -> Freedoms {
+  require every joint in latched { joint < joints.size }
 
-  // Every motion satisfies every equation exactly, and moves its lead.
-  claim every motion in result.driven + result.held { is_real(motion, joints, equations) }
+  // Every motion satisfies every equation exactly, moves no latched joint, and moves its lead.
+  claim every motion in result.driven + result.held { is_real(motion, joints, equations, latched) }
 
   // If the pose is called controlled, holding the motors stops every joint.
   claim if result.is_controlled() {
     every rates: Trial {
-      if closes_loops(rates, equations) and holds_motors(rates, joints) { is_still(rates, joints) }
+      if is_allowed(rates, equations, latched) and holds_motors(rates, joints) {
+        is_still(rates, joints)
+      }
     }
   }
 
@@ -86,26 +96,24 @@ pub fn solve(joints: [Joint], equations: [Equation], from_loops: Size) -> Freedo
   // None is missing. Take any solution, subtract the combination of these motions that has the same
   // rates at the leads, and nothing is left.
   claim every rates: Trial {
-    if closes_loops(rates, equations) and stops_leads(rates, result.driven + result.held) {
+    if is_allowed(rates, equations, latched) and stops_leads(rates, result.driven + result.held) {
       is_still(rates, joints)
     }
   }
 
   // All the redundant equations could be dropped at once, and no new motion would appear.
-  claim result.is_redundant.size == from_loops
+  claim result.is_redundant.size == equations.size
   claim every rates: Trial {
-    if satisfies_needed(rates, equations[..from_loops], result.is_redundant) {
-      closes_loops(rates, equations[..from_loops])
-    }
+    if satisfies_needed(rates, equations, result.is_redundant) { closes_loops(rates, equations) }
   }
 
   // No redundant equation is missed.
   claim every index, flag in result.is_redundant { flag == follows_from_earlier(equations, index) }
 
   is_motor = joints.map(joint => joint.is_motor)
-  widths = rehearsal.widths(equations[..from_loops], is_motor)
-  var (system, is_redundant) = solve_loops(equations[..from_loops], widths, is_motor)
-  add_latches(edit system, equations[from_loops..], widths)
+  widths = rehearsal.widths(equations, is_motor)
+  var (system, is_redundant) = solve_loops(equations, widths, is_motor)
+  add_latches(edit system, latched, widths)
 
   var driven = List<Motion>(), held = List<Motion>()
   for lead, joint in joints {
@@ -177,24 +185,19 @@ fn solve_loops(equations: [Equation], widths: [Size], is_motor: [Bool]) -> (Syst
 }
 
 // Those nearest the leads come first. They're quick to add, and leave less for the others to stop.
-fn add_latches(edit system: System, latches: [Equation], widths: [Size]) {
+fn add_latches(edit system: System, latched: [Size], widths: [Size]) {
   claim system.is_motor == old system.is_motor
   claim every rates: Trial {
-    system.allows(rates) == ((old system).allows(rates) and closes_loops(rates, latches))
+    system.allows(rates) == ((old system).allows(rates) and stops_joints(rates, latched))
   }
 
-  latched = latches.map(
-    latch => latch.find_where(part => not part.is_zero()) else panic("a latch stops a joint")
-  )
-  order = List.filled_by(latches.size, index => index).sorted_by(index => widths[latched[index]])
-  for done, index in order {
+  order = latched.sorted_by(joint => widths[joint])
+  for done, joint in order {
     invariant every rates: Trial {
-      system.allows(rates)
-        == ((old system).allows(rates)
-          and every i in 0..done { satisfies(rates, latches[order[i]]) })
+      system.allows(rates) == ((old system).allows(rates) and stops_joints(rates, order[..done]))
     }
 
-    _ = system.add(latches[index])
+    system.stop(joint)
   }
 }
 

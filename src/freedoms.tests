@@ -5,10 +5,9 @@ import ./velocity
 
 fn freedoms_of(text: Str) -> Freedoms {
   description = reader.read(text)
-  mechanism = description.mechanism
-  closed_loops = loops.find(mechanism)
-  equations = velocity.equations(mechanism, closed_loops, description.poses[0])
-  solve(mechanism.joints, equations, 6 * closed_loops.size)
+  (mechanism, pose) = (description.mechanism, description.poses[0])
+  equations = velocity.equations(mechanism, loops.find(mechanism), pose)
+  solve(mechanism.joints, equations, pose.latched_joints())
 }
 
 // The crank is at the origin, the rocker turns about (4, 0), and the coupler joins B to C.

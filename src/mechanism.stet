@@ -37,4 +37,17 @@ pub data Site { position: Triple, force: Triple, torque: Triple, is_loaded: Bool
 // There's a placement for each joint and a site for each point, in the same order.
 pub data Pose { name: Text, placements: List<Placement>, sites: List<Site> }
 
+pub fn Pose.latched_joints(self) -> List<Size> {
+  claim every joint: Size {
+    result.has(joint) == (joint < @placements.size and @placements[joint].is_latched)
+  }
+
+  var latched = List<Size>()
+  for joint, placement in @placements {
+    if placement.is_latched { latched.push(joint) }
+  }
+
+  latched
+}
+
 pub data Description { mechanism: Mechanism, poses: List<Pose> }

@@ -47,7 +47,7 @@ fn pose_section(mechanism: Mechanism, closed_loops: [Loop], pose: Pose) -> Text 
   // It opens with the verdict that the analysis gave, the latches and then the motions.
   claim if analysis.of(mechanism, closed_loops, pose) returns given {
     result.starts_with(
-      "\n{verdict(pose.name, given.verdict)}{latched_joints(mechanism.joints, pose)}".bytes
+      "\n{verdict(pose.name, given.verdict)}{latched_line(mechanism.joints, pose)}".bytes
         + "\n{independent_motions(mechanism.joints, given.motions)}\n".bytes
     )
   }
@@ -61,7 +61,7 @@ fn pose_section(mechanism: Mechanism, closed_loops: [Loop], pose: Pose) -> Text 
 
   joints = mechanism.joints
   found = analysis.of(mechanism, closed_loops, pose)
-  "\n{verdict(pose.name, found.verdict)}{latched_joints(joints, pose)}"
+  "\n{verdict(pose.name, found.verdict)}{latched_line(joints, pose)}"
     + "\n{independent_motions(joints, found.motions)}"
     + "\n{joint_speeds(joints, found.motions)}"
     + "\n{held_motions(joints, found.motions)}"
@@ -90,15 +90,11 @@ fn verdict(name: Str, found: Verdict) -> Text {
   "Pose {name}: {word}\n  {reason}\n  {caveat}\n"
 }
 
-fn latched_joints(joints: [Joint], pose: Pose) -> Text {
+fn latched_line(joints: [Joint], pose: Pose) -> Text {
   // A pose with no latch gets no line.
   claim result.is_empty() == not pose.placements.any(placement => placement.is_latched)
 
-  var names = List<Text>()
-  for index, placement in pose.placements {
-    if placement.is_latched { names.push(joints[index].name) }
-  }
-
+  names = pose.latched_joints().map(joint => joints[joint].name)
   if names.is_empty() { "" } else { "  Latched: {listed(names)}\n" }
 }
 

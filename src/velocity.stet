@@ -1,5 +1,4 @@
-// Writes the velocity equations of closed loops and latches, and adds up the velocities along a
-// path.
+// Writes the velocity equations of closed loops, and adds up the velocities along a path.
 //
 // A joint's rate is its speed divided by the length of its axis, which keeps the equations
 // rational.
@@ -282,53 +281,29 @@ fn by_joint(steps: [Step], coefficients: [Integer], joint_count: Size) -> Equati
   equation
 }
 
-// They begin with an equation for each Direction of each loop, one loop after another.
+// There's an equation for each Direction of each loop, one loop after another.
 pub spec fn are_equations_of(
   equations: [Equation],
   closed_loops: [Loop],
   mechanism: Mechanism,
   pose: Pose,
 ) -> Bool {
-  equations.size >= 6 * closed_loops.size and every index, steps in closed_loops {
+  equations.size == 6 * closed_loops.size and every index, steps in closed_loops {
     every direction: Direction {
       is_equation_of(equations[6 * index + Int(direction)], steps, direction, mechanism, pose)
     }
   }
 }
 
-// Each of these says that one latched joint's rate is zero.
-fn latch_equations(mechanism: Mechanism, pose: Pose) -> List<Equation> {
-  claim every rates: Trial {
-    closes_loops(rates, result) == holds_latches(rates, pose, mechanism.joints.size)
-  }
-
-  var written = List<Equation>()
-  for joint in 0..mechanism.joints.size {
-    invariant every rates: Trial {
-      closes_loops(rates, written) == holds_latches(rates, pose, joint)
-    }
-
-    if not pose.placements[joint].is_latched { continue }
-    var equation = List.filled(mechanism.joints.size, integers.zero())
-    equation[joint] = integers.one()
-    prove every rates: Trial { satisfies(rates, equation) == (rates.at(joint) == 0) } by {
-      total_of_two(equation, rates, joint, -1, equation.size)
-    }
-
-    written.push(equation)
-  }
-
-  written
-}
-
-// The latches' equations come last, so that they never make a loop's redundant.
 pub fn equations(mechanism: Mechanism, closed_loops: [Loop], pose: Pose) -> List<Equation> {
   proved require loops.are_loops_of(closed_loops, mechanism)
   claim are_equations_of(result, closed_loops, mechanism, pose)
 
-  // The equations allow every motion that the mechanism has, and no other.
+  // Together with the latches, the equations allow every motion that the mechanism has, and no
+  // other.
   claim every rates: Trial {
-    closes_loops(rates, result) == kinematics.is_possible(rates, mechanism, pose)
+    (closes_loops(rates, result) and holds_latches(rates, pose, mechanism.joints.size))
+      == kinematics.is_possible(rates, mechanism, pose)
   }
 
   var written = List<Equation>()
@@ -341,6 +316,5 @@ pub fn equations(mechanism: Mechanism, closed_loops: [Loop], pose: Pose) -> List
     equations_are_the_mechanisms(written, closed_loops, mechanism, pose, rates)
   }
 
-  written.append(latch_equations(mechanism, pose))
   written
 }

@@ -331,7 +331,6 @@ proof fn equations_cancel(
   rates: Trial,
 ) {
   require are_equations_of(equations, closed_loops, mechanism, pose)
-  require equations.size == 6 * closed_loops.size
   claim closes_loops(rates, equations) == cancels_around(closed_loops, rates, mechanism, pose)
 
   if cancels_around(closed_loops, rates, mechanism, pose) {
@@ -351,7 +350,6 @@ proof fn equations_are_the_mechanisms(
 ) {
   require loops.are_loops_of(closed_loops, mechanism)
   require are_equations_of(equations, closed_loops, mechanism, pose)
-  require equations.size == 6 * closed_loops.size
 
   spec are_latches_held = holds_latches(rates, pose, mechanism.joints.size)
   claim (closes_loops(rates, equations) and are_latches_held)
