@@ -4,7 +4,7 @@ part proofs/analysis
 
 import ./basis
 import ./elimination { Equation, Trial, as_trial, satisfies }
-import ./freedoms { Freedoms, Motion, closes_loops, holds_motors, is_still }
+import ./freedoms { Freedoms, Motion, holds_motors, is_still }
 import ./kinematics { Efforts, axis_square, is_possible }
 import ./loads { Balance }
 import ./loops { Loop }

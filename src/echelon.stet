@@ -7,8 +7,9 @@
 part proofs/echelon
 
 import big { Integer }
-import ./elimination { Equation, Trial, cancel, entry, satisfies, total, total_of_two }
-import ./freedoms { closes_loops }
+import ./elimination {
+  Equation, Trial, cancel, entry, satisfies, satisfies_all, total, total_of_two,
+}
 
 // Joints are ordered by their widths (see rehearsal.stet), and then as they were declared. Any
 // widths give the same answers.
@@ -29,13 +30,13 @@ spec fn ends_with(row: [Integer], last: Int, widths: [Size]) -> Bool {
     }
 }
 
-spec fn satisfies_all(rates: Trial, rows: [Equation?]) -> Bool {
+spec fn satisfies_rows(rates: Trial, rows: [Equation?]) -> Bool {
   every last in 0..rows.size {
     if rows[last] is some(row) { satisfies(rates, row) }
   }
 }
 
-pub spec fn Echelon.allows(self, rates: Trial) -> Bool { satisfies_all(rates, @ending_with) }
+pub spec fn Echelon.allows(self, rates: Trial) -> Bool { satisfies_rows(rates, @ending_with) }
 
 pub fn Echelon.new(take widths: List<Size>) -> Echelon {
   claim every rates: Trial { result.allows(rates) }
@@ -145,7 +146,7 @@ fn last_joint(equation: [Integer], widths: [Size]) -> Size? {
 
 // Each equation has only the leads, and joints that those before it end with.
 pub fn Echelon.into_equations(take self) -> List<Equation> {
-  claim every rates: Trial { closes_loops(rates, result) == (old self).allows(rates) }
+  claim every rates: Trial { satisfies_all(rates, result) == (old self).allows(rates) }
 
   Echelon { widths, ending_with } = take self
   var left = ending_with, equations = List<Equation>()
@@ -154,7 +155,7 @@ pub fn Echelon.into_equations(take self) -> List<Equation> {
   for done, joint in order {
     invariant left.size == widths.size and every i in 0..done { left[order[i]] is none }
     invariant every rates: Trial {
-      (old self).allows(rates) == (closes_loops(rates, equations) and satisfies_all(rates, left))
+      (old self).allows(rates) == (satisfies_all(rates, equations) and satisfies_rows(rates, left))
     }
 
     if left[joint].take() is some(row) { equations.push(row) }

@@ -36,6 +36,10 @@ pub spec fn satisfies(rates: Trial, equation: [Integer]) -> Bool {
   total(equation, rates, equation.size) == 0
 }
 
+pub spec fn satisfies_all(rates: Trial, equations: [Equation]) -> Bool {
+  every equation in equations { satisfies(rates, equation) }
+}
+
 // The equations that have been added, each solved for one joint, which is called its pivot. The
 // other joints are free: their rates can be chosen at will, and they decide the rest.
 pub type System { pub readonly is_motor: List<Bool>, solved_for: List<Equation?> }
@@ -78,9 +82,7 @@ pub fn System.new(take is_motor: List<Bool>) -> System {
 // The order of the equations makes no difference to the solutions, or to which joints are free.
 pub fn System.of(take equations: List<Equation>, take is_motor: List<Bool>) -> System {
   claim result.is_motor == old is_motor
-  claim every rates: Trial {
-    result.allows(rates) == every equation in old equations { satisfies(rates, equation) }
-  }
+  claim every rates: Trial { result.allows(rates) == satisfies_all(rates, old equations) }
 
   var system = System(is_motor)
   for equation in take equations { _ = system.add(equation) }

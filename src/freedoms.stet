@@ -1,6 +1,6 @@
 // Works out how a mechanism can move at one pose, and whether its motors control it.
 import ./echelon { Echelon }
-import ./elimination { Equation, Rates, System, Trial, as_trial, entry, satisfies }
+import ./elimination { Equation, Rates, System, Trial, as_trial, entry, satisfies, satisfies_all }
 import ./mechanism { Joint }
 import ./rehearsal
 
@@ -17,16 +17,12 @@ pub fn Freedoms.is_controlled(self) -> Bool { @held.is_empty() }
 
 pub fn Freedoms.motions(self) -> List<Motion> { @driven + @held }
 
-pub spec fn closes_loops(rates: Trial, equations: [Equation]) -> Bool {
-  every equation in equations { satisfies(rates, equation) }
-}
-
 spec fn stops_joints(rates: Trial, latched: [Size]) -> Bool {
   every joint in latched { rates.at(joint) == 0 }
 }
 
 spec fn is_allowed(rates: Trial, equations: [Equation], latched: [Size]) -> Bool {
-  closes_loops(rates, equations) and stops_joints(rates, latched)
+  satisfies_all(rates, equations) and stops_joints(rates, latched)
 }
 
 pub spec fn is_still(rates: Trial, joints: [Joint]) -> Bool {
@@ -45,7 +41,7 @@ spec fn satisfies_needed(rates: Trial, equations: [Equation], is_redundant: [Boo
 // Whatever satisfies the equations before this one satisfies it too.
 pub spec fn follows_from_earlier(equations: [Equation], index: Int) -> Bool {
   0 <= index < equations.size and every rates: Trial {
-    if closes_loops(rates, equations[..index]) { satisfies(rates, equations[index]) }
+    if satisfies_all(rates, equations[..index]) { satisfies(rates, equations[index]) }
   }
 }
 
@@ -104,7 +100,7 @@ pub fn solve(joints: [Joint], equations: [Equation], latched: [Size]) -> Freedom
   // All the redundant equations could be dropped at once, and no new motion would appear.
   claim result.is_redundant.size == equations.size
   claim every rates: Trial {
-    if satisfies_needed(rates, equations, result.is_redundant) { closes_loops(rates, equations) }
+    if satisfies_needed(rates, equations, result.is_redundant) { satisfies_all(rates, equations) }
   }
 
   // No redundant equation is missed.
@@ -156,7 +152,7 @@ pub fn solve(joints: [Joint], equations: [Equation], latched: [Size]) -> Freedom
 // Also returns whether each equation is redundant.
 fn solve_loops(equations: [Equation], widths: [Size], is_motor: [Bool]) -> (System, List<Bool>) {
   claim result.0.is_motor == is_motor and result.1.size == equations.size
-  claim every rates: Trial { result.0.allows(rates) == closes_loops(rates, equations) }
+  claim every rates: Trial { result.0.allows(rates) == satisfies_all(rates, equations) }
   claim every rates: Trial {
     if satisfies_needed(rates, equations, result.1) { result.0.allows(rates) }
   }
@@ -166,7 +162,7 @@ fn solve_loops(equations: [Equation], widths: [Size], is_motor: [Bool]) -> (Syst
   var kept = Echelon(widths), is_redundant = List<Bool>()
   for index, equation in equations {
     invariant every rates: Trial {
-      kept.allows(rates) == closes_loops(rates, equations[..index])
+      kept.allows(rates) == satisfies_all(rates, equations[..index])
     }
 
     invariant every rates: Trial {

@@ -5,9 +5,10 @@
 part proofs/velocity
 
 import big { Integer }
-import ./elimination { Equation, Trial, as_trial, entry, satisfies, total, total_of_two }
+import ./elimination {
+  Equation, Trial, as_trial, entry, satisfies, satisfies_all, total, total_of_two,
+}
 import ./fraction { Fraction, Multiplier, are_multiples }
-import ./freedoms { closes_loops }
 import ./integers
 import ./kinematics { Movement, Vector, Velocity, coordinate, holds_latches }
 import ./loops { Gains, Loop, Step }
@@ -302,7 +303,7 @@ pub fn equations(mechanism: Mechanism, closed_loops: [Loop], pose: Pose) -> List
   // Together with the latches, the equations allow every motion that the mechanism has, and no
   // other.
   claim every rates: Trial {
-    (closes_loops(rates, result) and holds_latches(rates, pose, mechanism.joints.size))
+    (satisfies_all(rates, result) and holds_latches(rates, pose, mechanism.joints.size))
       == kinematics.is_possible(rates, mechanism, pose)
   }
 
@@ -310,7 +311,7 @@ pub fn equations(mechanism: Mechanism, closed_loops: [Loop], pose: Pose) -> List
   for steps in closed_loops { written.append(loop_equations(mechanism, pose, steps)) }
 
   prove every rates: Trial {
-    (closes_loops(rates, written) and holds_latches(rates, pose, mechanism.joints.size))
+    (satisfies_all(rates, written) and holds_latches(rates, pose, mechanism.joints.size))
       == kinematics.is_possible(rates, mechanism, pose)
   } by {
     equations_are_the_mechanisms(written, closed_loops, mechanism, pose, rates)

@@ -331,7 +331,7 @@ proof fn equations_cancel(
   rates: Trial,
 ) {
   require are_equations_of(equations, closed_loops, mechanism, pose)
-  claim closes_loops(rates, equations) == cancels_around(closed_loops, rates, mechanism, pose)
+  claim satisfies_all(rates, equations) == cancels_around(closed_loops, rates, mechanism, pose)
 
   if cancels_around(closed_loops, rates, mechanism, pose) {
     prove every index, equation in equations { satisfies(rates, equation) } by {
@@ -352,11 +352,11 @@ proof fn equations_are_the_mechanisms(
   require are_equations_of(equations, closed_loops, mechanism, pose)
 
   spec are_latches_held = holds_latches(rates, pose, mechanism.joints.size)
-  claim (closes_loops(rates, equations) and are_latches_held)
+  claim (satisfies_all(rates, equations) and are_latches_held)
     == kinematics.is_possible(rates, mechanism, pose)
 
   equations_cancel(equations, closed_loops, mechanism, pose, rates)
-  if closes_loops(rates, equations) and are_latches_held {
+  if satisfies_all(rates, equations) and are_latches_held {
     canceling_rates_move(closed_loops, rates, mechanism, pose)
   } else {
     prove every movement: Movement { not movement.has_rates(rates, mechanism, pose) } by {
