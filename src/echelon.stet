@@ -8,7 +8,7 @@ part proofs/echelon
 
 import big { Integer }
 import ./elimination {
-  Equation, Trial, cancel, entry, satisfies, satisfies_all, total, total_of_two,
+  Equation, Trial, cancel, entry, satisfies, satisfies_all, total, total_of_none, total_of_one,
 }
 
 // Joints are ordered by their widths (see rehearsal.stet), and then as they were declared. Any
@@ -61,7 +61,7 @@ pub fn Echelon.add(edit self, equation: [Integer]) -> Bool {
   reduced = @reduce(equation)
   last = last_joint(reduced, @widths) else {
     prove every rates: Trial { satisfies(rates, reduced) } by {
-      total_of_two(reduced, rates, -1, -2, reduced.size)
+      total_of_none(reduced, rates, reduced.size)
     }
 
     return false

@@ -107,7 +107,7 @@ pub fn System.add(edit self, equation: [Integer]) -> Bool {
   reduced = @reduce(equation)
   pivot = choose_pivot(reduced.map(part => not part.is_zero()), @is_motor) else {
     prove every rates: Trial { satisfies(rates, reduced) } by {
-      total_of_two(reduced, rates, -1, -2, reduced.size)
+      total_of_none(reduced, rates, reduced.size)
     }
 
     return false
@@ -117,7 +117,7 @@ pub fn System.add(edit self, equation: [Integer]) -> Bool {
   spec ruled_out = @led_by(pivot)
   prove @allows(ruled_out) and not satisfies(ruled_out, reduced) by {
     @led_by_is_allowed(pivot)
-    total_of_two(reduced, ruled_out, pivot, -1, reduced.size)
+    total_of_one(reduced, ruled_out, pivot, reduced.size)
   }
 
   for edit solved in @solved_for {
@@ -139,7 +139,7 @@ pub fn System.stop(edit self, joint: Size) {
   var equation = List.filled(@is_motor.size, integers.zero())
   equation[joint] = integers.one()
   prove every rates: Trial { satisfies(rates, equation) == (rates.at(joint) == 0) } by {
-    total_of_two(equation, rates, joint, -1, equation.size)
+    total_of_one(equation, rates, joint, equation.size)
   }
 
   _ = @add(equation)

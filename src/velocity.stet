@@ -6,7 +6,7 @@ part proofs/velocity
 
 import big { Integer }
 import ./elimination {
-  Equation, Trial, as_trial, entry, satisfies, satisfies_all, total, total_of_two,
+  Equation, Trial, as_trial, entry, satisfies, satisfies_all, total, total_of_none,
 }
 import ./fraction { Fraction, Multiplier, are_multiples }
 import ./integers
@@ -253,7 +253,7 @@ fn by_joint(steps: [Step], coefficients: [Integer], joint_count: Size) -> Equati
 
   var equation = List.filled(joint_count, integers.zero())
   prove every rates: Trial { total(equation, rates, joint_count) == 0 } by {
-    total_of_two(equation, rates, -1, -2, joint_count)
+    total_of_none(equation, rates, joint_count)
   }
 
   for index, step in steps {

@@ -65,12 +65,12 @@ proof fn Echelon.needs(self, equation: [Integer], lead: Int, width: Int, count: 
 
   if width < @widths[lead] or (width == @widths[lead] and count <= lead) {
     start = @alone(lead)
-    total_of_two(equation, start, lead, -1, equation.size)
+    total_of_one(equation, start, lead, equation.size)
     prove @rule_out(start, equation, width, count) by {
       prove every last in 0..@widths.size {
         if @ending_with[last] is some(row) and entry(row, lead) == 0 { satisfies(start, row) }
       } by {
-        if @ending_with[last] is some(row) { total_of_two(row, start, lead, -1, row.size) }
+        if @ending_with[last] is some(row) { total_of_one(row, start, lead, row.size) }
       }
     }
   } else if count == 0 {

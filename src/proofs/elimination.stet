@@ -25,12 +25,33 @@ proof fn total_is_linear(
   }
 }
 
+// If every term is zero, so is the total.
+pub proof fn total_of_none(equation: [Integer], rates: Trial, count: Int) {
+  require every joint in 0..count { entry(equation, joint) == 0 or rates.at(joint) == 0 }
+  claim total(equation, rates, count) == 0
+  decreases count
+
+  if count > 0 { total_of_none(equation, rates, count - 1) }
+}
+
 spec fn term_before(equation: [Integer], rates: Trial, joint: Int, count: Int) -> Int {
   if joint < count { entry(equation, joint) * rates.at(joint) } else { 0 }
 }
 
-// If all but two terms are zero, the total is the sum of those. A negative joint has no term.
-pub proof fn total_of_two(equation: [Integer], rates: Trial, one: Int, other: Int, count: Int) {
+// If all but one term are zero, the total is that one.
+pub proof fn total_of_one(equation: [Integer], rates: Trial, one: Int, count: Int) {
+  require every joint in 0..count {
+    joint == one or entry(equation, joint) == 0 or rates.at(joint) == 0
+  }
+
+  claim total(equation, rates, count) == term_before(equation, rates, one, count)
+  decreases count
+
+  if count > 0 { total_of_one(equation, rates, one, count - 1) }
+}
+
+// If all but two terms are zero, the total is the sum of those.
+proof fn total_of_two(equation: [Integer], rates: Trial, one: Int, other: Int, count: Int) {
   require one != other
   require every joint in 0..count {
     joint == one or joint == other or entry(equation, joint) == 0 or rates.at(joint) == 0
@@ -51,7 +72,7 @@ pub proof fn System.free_joints_decide(self, rates: Trial) {
   }
 
   claim every joint in 0..@is_motor.size { rates.at(joint) == 0 } by {
-    if @solved_for[joint] is some(row) { total_of_two(row, rates, joint, -1, row.size) }
+    if @solved_for[joint] is some(row) { total_of_one(row, rates, joint, row.size) }
   }
 }
 
