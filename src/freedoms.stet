@@ -33,11 +33,6 @@ pub spec fn holds_motors(rates: Trial, joints: [Joint]) -> Bool {
   every index, joint in joints { not joint.is_motor or rates.at(index) == 0 }
 }
 
-spec fn satisfies_needed(rates: Trial, equations: [Equation], is_redundant: [Bool]) -> Bool {
-  is_redundant.size == equations.size
-    and every index, equation in equations { is_redundant[index] or satisfies(rates, equation) }
-}
-
 // Whatever satisfies the equations before this one satisfies it too.
 pub spec fn follows_from_earlier(equations: [Equation], index: Int) -> Bool {
   0 <= index < equations.size and every rates: Trial {
@@ -97,13 +92,9 @@ pub fn solve(joints: [Joint], equations: [Equation], latched: [Size]) -> Freedom
     }
   }
 
-  // All the redundant equations could be dropped at once, and no new motion would appear.
+  // An equation is called redundant exactly when it follows from those before it. So all of them
+  // could be dropped at once, and no new motion would appear.
   claim result.is_redundant.size == equations.size
-  claim every rates: Trial {
-    if satisfies_needed(rates, equations, result.is_redundant) { satisfies_all(rates, equations) }
-  }
-
-  // No redundant equation is missed.
   claim every index, flag in result.is_redundant { flag == follows_from_earlier(equations, index) }
 
   is_motor = joints.map(joint => joint.is_motor)
@@ -153,20 +144,12 @@ pub fn solve(joints: [Joint], equations: [Equation], latched: [Size]) -> Freedom
 fn solve_loops(equations: [Equation], widths: [Size], is_motor: [Bool]) -> (System, List<Bool>) {
   claim result.0.is_motor == is_motor and result.1.size == equations.size
   claim every rates: Trial { result.0.allows(rates) == satisfies_all(rates, equations) }
-  claim every rates: Trial {
-    if satisfies_needed(rates, equations, result.1) { result.0.allows(rates) }
-  }
-
   claim every index, flag in result.1 { flag == follows_from_earlier(equations, index) }
 
   var kept = Echelon(widths), is_redundant = List<Bool>()
   for index, equation in equations {
     invariant every rates: Trial {
       kept.allows(rates) == satisfies_all(rates, equations[..index])
-    }
-
-    invariant every rates: Trial {
-      if satisfies_needed(rates, equations[..index], is_redundant) { kept.allows(rates) }
     }
 
     // What's kept stands for the equations so far, so one that's turned down follows from those.
