@@ -1,9 +1,8 @@
-// Finds the redundant equations, and sorts the others into an order that's quick to solve.
+// Finds the redundant equations, and sorts the others into an order that's quick to solve. This is
+// the second of the three stages that `solve` explains, in freedoms.stet.
 //
-// Equations have to be judged in the order that they're written. But solving them in that order can
-// work against the flow of motion from the leads, and make numbers far longer than any in the
-// answer. So each is only reduced here until it ends with a joint that no other ends with, and the
-// joints are ordered by how many leads they depend on.
+// It doesn't solve them, so that the numbers stay short. Each is only reduced until it ends with a
+// joint that no other ends with, and the joints are ordered by how many leads they depend on.
 part proofs/echelon
 
 import big { Integer }
@@ -45,7 +44,8 @@ pub fn Echelon.new(take widths: List<Size>) -> Echelon {
   Echelon { widths, ending_with }
 }
 
-// Returns false if the equation is redundant, because it follows from those before it.
+// Returns false if the equation is redundant, because it follows from those before it. This is the
+// answer that's reported.
 pub fn Echelon.add(edit self, equation: [Integer]) -> Bool {
   require equation.size == @widths.size
   claim @widths == old @widths

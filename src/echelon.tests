@@ -12,6 +12,7 @@ fn solutions(system: System) -> List<Text> {
   })
 }
 
+// A System that's given the equations as they're written is the plain check on an Echelon.
 test "any widths give the same leads, rates and redundant equations as solving in order" (
   rows: List<[Small?; 6]>,
   widths: [Width; 6],

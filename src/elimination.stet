@@ -1,4 +1,5 @@
-// Exact Gauss-Jordan elimination on equations whose right side is zero.
+// Exact Gauss-Jordan elimination on equations whose right side is zero. A System is the last of the
+// three stages that `solve` explains, in freedoms.stet.
 //
 // An equation has a coefficient for each joint, and a solution has a rate for each. Both are whole
 // numbers. That loses nothing, since multiplying either by its denominators changes no answer.
@@ -91,7 +92,9 @@ pub fn System.of(take equations: List<Equation>, take is_motor: List<Bool>) -> S
 
 pub fn System.is_free(self, joint: Int) -> Bool { @solved_for[joint] is none }
 
-// Returns false if the equation is redundant, because it follows from those before it.
+// Returns false if the equation follows from those that were added before it. The program ignores
+// that answer, since an Echelon has already judged what's redundant. It's kept for echelon.tests,
+// as the plain check on that judgment, so this mustn't come to rely on an Echelon.
 pub fn System.add(edit self, equation: [Integer]) -> Bool {
   require equation.size == @is_motor.size
   claim @is_motor == old @is_motor

@@ -57,6 +57,16 @@ pub spec fn are_independent(motions: [Motion]) -> Bool {
 }
 
 // Finds the motions that satisfy the loops' equations, and leave the latched joints still.
+//
+// It eliminates three times, since no one order of the equations suits both of its jobs. Redundancy
+// has to be judged in the order that they're written. But solving in that order can work against
+// the flow of motion from the leads, and make numbers far longer than any in the answer.
+// 1. rehearsal.stet solves them modulo a prime, to see which way motion flows. That decides the
+//    order of the exact work, and so its time, but no answer.
+// 2. An Echelon takes them as they're written, and decides which are redundant. It hands on the
+//    others in the order of that flow.
+// 3. A System solves those, and then stops the latched joints. It decides which joints lead the
+//    motions, and every rate. Latches come only here, so they never make an equation redundant.
 pub fn solve(joints: [Joint], equations: [Equation], latched: [Size]) -> Freedoms {
   require every joint in latched { joint < joints.size }
 
@@ -140,7 +150,7 @@ pub fn solve(joints: [Joint], equations: [Equation], latched: [Size]) -> Freedom
   Freedoms { driven, held, is_redundant }
 }
 
-// Also returns whether each equation is redundant.
+// Returns the solved System, and the Echelon's judgment of whether each equation is redundant.
 fn solve_loops(equations: [Equation], widths: [Size], is_motor: [Bool]) -> (System, List<Bool>) {
   claim result.0.is_motor == is_motor and result.1.size == equations.size
   claim every rates: Trial { result.0.allows(rates) == satisfies_all(rates, equations) }

@@ -1,6 +1,7 @@
 // Solves the equations modulo a prime, where no number can grow, to see what their solution will
-// look like. That only guides the order of the exact work, so an unlucky prime can cost time, but
-// can't change an answer.
+// look like. This is the first of the three stages that `solve` explains, in freedoms.stet. It only
+// guides the order of the exact work, so an unlucky prime can cost time, but can't change an
+// answer.
 import big { Integer }
 import ./elimination { Equation }
 
