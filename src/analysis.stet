@@ -10,13 +10,13 @@ import ./loads { Balance }
 import ./loops { Loop }
 import ./mechanism { Mechanism, Pose }
 import ./points { Track }
-import ./speed { Speed }
+import ./quantity { Quantity }
 import ./velocity { Direction }
 
 pub type Verdict = controlled | locked | not_controlled
 
 // A motion as it's printed. It has the speed of each joint that moves, when the lead's is 1.
-pub data Speeds { lead: Size, by_joint: Map<Size, Speed> }
+pub data Speeds { lead: Size, by_joint: Map<Size, Quantity> }
 
 pub data Analysis {
   verdict: Verdict,
@@ -63,7 +63,7 @@ spec fn Speeds.are_possible(self, mechanism: Mechanism, pose: Pose) -> Bool {
 spec fn Speeds.move_point(
   self,
   point: Int,
-  speeds: Map<Direction, Speed>,
+  speeds: Map<Direction, Quantity>,
   mechanism: Mechanism,
   pose: Pose,
 ) -> Bool {
@@ -251,7 +251,7 @@ fn speeds_in(motion: Motion, pose: Pose) -> Speeds {
   lead_rate = motion.rates[motion.lead]
   lead_axis = pose.placements[motion.lead].axis
   spec rates = as_trial(motion.rates)
-  var by_joint = Map<Size, Speed>()
+  var by_joint = Map<Size, Quantity>()
   for index, rate in motion.rates {
     invariant every joint: Size {
       by_joint.has(joint) == (joint < index and rates.at(joint) != 0)
@@ -267,7 +267,7 @@ fn speeds_in(motion: Motion, pose: Pose) -> Speeds {
     }
 
     if rate.is_zero() { continue }
-    by_joint[index] = speed.relative(rate, pose.placements[index].axis, lead_rate, lead_axis)
+    by_joint[index] = quantity.relative(rate, pose.placements[index].axis, lead_rate, lead_axis)
   }
 
   Speeds { lead: motion.lead, by_joint }

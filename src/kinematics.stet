@@ -8,7 +8,7 @@ part proofs/kinematics
 import ./elimination { Trial }
 import ./fraction { Fraction }
 import ./mechanism { Joint, Kind, Mechanism, Pose, Triple }
-import ./speed { square_of_length }
+import ./quantity { square_of_length }
 
 pub spec data Vector { x: Int = 0, y: Int = 0, z: Int = 0 }
 

@@ -10,15 +10,15 @@ import ./kinematics { Efforts, Movement, State, Vector, Velocity, axis_square, s
 import ./loops { Step }
 import ./mechanism { Joint, Mechanism, Pose }
 import ./points { Route, are_routes_of, is_part }
-import ./speed { Speed }
+import ./quantity { Quantity }
 import ./velocity
 
 // Each value is for the motion at that index, when the speed of its lead is 1.
 pub type Balance =
   // For each motion that a motor leads, the sum of each motor's effort times its speed.
-  | balanced(efforts: Map<Size, Speed>)
+  | balanced(efforts: Map<Size, Quantity>)
   // The loads' power in each held motion where it isn't zero.
-  | not_balanced(powers: Map<Size, Speed>)
+  | not_balanced(powers: Map<Size, Quantity>)
 
 // The loads have power in some motion that leaves the motors still.
 pub spec fn can_work_when_held(mechanism: Mechanism, pose: Pose) -> Bool {
@@ -31,7 +31,7 @@ pub spec fn can_work_when_held(mechanism: Mechanism, pose: Pose) -> Bool {
 
 // The efforts, each times its motor's speed in this motion, add up to the sum.
 spec fn add_up_to(
-  sum: Speed,
+  sum: Quantity,
   efforts: Efforts,
   motion: Motion,
   mechanism: Mechanism,
@@ -48,7 +48,7 @@ spec fn add_up_to(
 // There's a sum for each motion that a motor leads. Efforts balance the loads just when they add up
 // to all of those, however they're shared among motors that keep in step.
 spec fn are_efforts_of(
-  sums: Map<Size, Speed>,
+  sums: Map<Size, Quantity>,
   motions: [Motion],
   mechanism: Mechanism,
   pose: Pose,
@@ -65,7 +65,7 @@ spec fn are_efforts_of(
 
 // However the links make this motion, the value is the loads' power, and is left out just if that's
 // zero.
-spec fn is_power_in(value: Speed?, motion: Motion, mechanism: Mechanism, pose: Pose) -> Bool {
+spec fn is_power_in(value: Quantity?, motion: Motion, mechanism: Mechanism, pose: Pose) -> Bool {
   every movement: Movement {
     if movement.has_rates(as_trial(motion.rates), mechanism, pose) {
       is_part(
@@ -79,7 +79,7 @@ spec fn is_power_in(value: Speed?, motion: Motion, mechanism: Mechanism, pose: P
 }
 
 spec fn are_powers_of(
-  powers: Map<Size, Speed>,
+  powers: Map<Size, Quantity>,
   motions: [Motion],
   mechanism: Mechanism,
   pose: Pose,
@@ -114,15 +114,15 @@ pub fn balance(mechanism: Mechanism, pose: Pose, routes: [Route], motions: [Moti
   }
 
   totals = List.filled_by(motions.size, index => power_in(mechanism, pose, routes, motions, index))
-  var efforts = Map<Size, Speed>(), powers = Map<Size, Speed>()
+  var efforts = Map<Size, Quantity>(), powers = Map<Size, Quantity>()
   for index, motion in motions {
     invariant are_recorded(efforts, powers, totals, index, motions, mechanism, pose)
 
     (lead_rate, lead_axis) = (motion.rates[motion.lead], pose.placements[motion.lead].axis)
     if mechanism.joints[motion.lead].is_motor {
-      efforts[index] = speed.per_lead(totals[index].neg(), lead_rate, lead_axis)
+      efforts[index] = quantity.per_lead(totals[index].neg(), lead_rate, lead_axis)
     } else if not totals[index].is_zero() {
-      powers[index] = speed.per_lead(totals[index], lead_rate, lead_axis)
+      powers[index] = quantity.per_lead(totals[index], lead_rate, lead_axis)
     }
   }
 

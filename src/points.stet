@@ -9,14 +9,14 @@ import ./freedoms { Motion, holds_motors, is_still }
 import ./kinematics { Movement, State, Vector, Velocity, axis_square }
 import ./loops { Step }
 import ./mechanism { Mechanism, Pose }
-import ./speed { Speed }
+import ./quantity { Quantity }
 import ./velocity { Direction, are_parts_of, part_of, units }
 
 // What one point does. For each motion that moves it, it has the turns of its link and the shifts
 // of the point itself that aren't zero, when the speed of the motion's lead is 1.
-pub data Track { is_held: Bool, by_motion: Map<Size, Map<Direction, Speed>> }
+pub data Track { is_held: Bool, by_motion: Map<Size, Map<Direction, Quantity>> }
 
-pub spec fn Track.in_motion(self, index: Int) -> Map<Direction, Speed> {
+pub spec fn Track.in_motion(self, index: Int) -> Map<Direction, Quantity> {
   @by_motion.get(index) else Map()
 }
 
@@ -26,7 +26,7 @@ pub data Route { path: List<Step>, moves_in: List<Bool> }
 
 // However the links make these rates, the speeds are the point's, leaving out just the zeros.
 pub spec fn are_speeds_of(
-  speeds: Map<Direction, Speed>,
+  speeds: Map<Direction, Quantity>,
   point: Int,
   rates: Trial,
   lead: Int,
@@ -48,7 +48,7 @@ pub spec fn are_speeds_of(
 }
 
 // The value is above / (below * sqrt(square)), and is left out just if that's zero.
-pub spec fn is_part(value: Speed?, above: Int, below: Int, square: Int) -> Bool {
+pub spec fn is_part(value: Quantity?, above: Int, below: Int, square: Int) -> Bool {
   if value is some(given) {
     above != 0 and given.is_ratio(above, 1, below, square)
   } else {
@@ -175,14 +175,14 @@ fn speeds_in(
   pose: Pose,
   point: Size,
   path: [Step],
-) -> Map<Direction, Speed> {
+) -> Map<Direction, Quantity> {
   proved require is_path_to(path, point, mechanism) and entry(motion.rates, motion.lead) > 0
   claim are_speeds_of(result, point, as_trial(motion.rates), motion.lead, mechanism, pose)
 
   parts = velocity_of(mechanism, pose, point, path, motion.rates)
   (lead_rate, lead_axis) = (motion.rates[motion.lead], pose.placements[motion.lead].axis)
   spec square = axis_square(pose, motion.lead)
-  var speeds = Map<Direction, Speed>()
+  var speeds = Map<Direction, Quantity>()
   for at, direction in Direction.all {
     invariant every other: Direction {
       if Int(other) < at {
@@ -198,7 +198,7 @@ fn speeds_in(
     }
 
     if not parts[at].is_zero() {
-      speeds[direction] = speed.per_lead(parts[at], lead_rate, lead_axis)
+      speeds[direction] = quantity.per_lead(parts[at], lead_rate, lead_axis)
     }
   }
 

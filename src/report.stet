@@ -4,7 +4,7 @@ import ./loads { Balance }
 import ./loops { Loop }
 import ./mechanism { Description, Joint, Mechanism, Pose }
 import ./points { Track }
-import ./speed { Speed }
+import ./quantity { Quantity }
 import ./velocity { Direction }
 
 pub fn of(description: Description) -> Text {
@@ -113,10 +113,10 @@ fn motion_lines(joints: [Joint], number: Int, motion: Speeds) -> Text {
   // There's a line for each joint that moves, with its own name and its own speed.
   claim result
     == motion_heading(number, joints[motion.lead]).bytes + motion.by_joint.entry_list()
-      .flat_map(entry => speed_line(joints[entry.key].name, entry.value).bytes)
+      .flat_map(entry => quantity_line(joints[entry.key].name, entry.value).bytes)
 
   var text = motion_heading(number, joints[motion.lead])
-  for joint, value in motion.by_joint { text += speed_line(joints[joint].name, value) }
+  for joint, value in motion.by_joint { text += quantity_line(joints[joint].name, value) }
   text
 }
 
@@ -125,8 +125,8 @@ fn motion_heading(number: Int, lead: Joint) -> Text {
   "    Motion {number}, led by {leader} {lead.name}\n"
 }
 
-fn speed_line(name: Str, value: Speed, indent: Str = "      ") -> Text {
-  // The speed is written exactly. A rounded figure only ever comes after it.
+fn quantity_line(name: Str, value: Quantity, indent: Str = "      ") -> Text {
+  // The value is written exactly. A rounded figure only ever comes after it.
   spec exact = "{indent}{name} = ".bytes + value.spelling()
   claim result == exact + "\n" or result.starts_with(exact + "  (about ")
 
@@ -160,7 +160,7 @@ fn joint_speed(joints: [Joint], index: Size, motions: [Speeds]) -> Text {
   "{joint.name} = {if formula.is_empty() { "0" } else { formula }}{remark}"
 }
 
-fn term(value: Speed, name: Str, is_first: Bool) -> Text {
+fn term(value: Quantity, name: Str, is_first: Bool) -> Text {
   size = "{value.abs()}"
   product = if size == "1" { "{name}" } else { "{size}*{name}" }
   sign = if value.is_negative() { "-" } else { "+" }
@@ -222,7 +222,7 @@ fn track_lines(name: Str, track: Track) -> Text {
   var text = "    {name}: {if track.is_held { "held" } else { "NOT HELD" }}\n"
   for index, speeds in track.by_motion {
     for direction, value in speeds {
-      text += speed_line("Motion {index + 1}, {direction.label}", value)
+      text += quantity_line("Motion {index + 1}, {direction.label}", value)
     }
   }
 
@@ -252,22 +252,22 @@ fn load_balance(joints: [Joint], found: Analysis) -> Text {
   }
 }
 
-fn power_lines(powers: Map<Size, Speed>) -> Text {
+fn power_lines(powers: Map<Size, Quantity>) -> Text {
   var text = ""
   for index, power in powers {
-    text += speed_line("Power in motion {index + 1}", power, "    ")
+    text += quantity_line("Power in motion {index + 1}", power, "    ")
   }
 
   text
 }
 
 // A motor that moves but leads no motion gets no line, since it's in its leaders' sums.
-fn effort_lines(joints: [Joint], motions: [Speeds], efforts: Map<Size, Speed>) -> Text {
+fn effort_lines(joints: [Joint], motions: [Speeds], efforts: Map<Size, Quantity>) -> Text {
   var text = ""
   for index, joint in joints {
     if not joint.is_motor { continue }
     if motions.find_where(motion => motion.lead == index) is some(led) {
-      text += speed_line(effort_sum(joints, motions[led]), efforts[led], "    ")
+      text += quantity_line(effort_sum(joints, motions[led]), efforts[led], "    ")
     } else if not motions.any(motion => motion.by_joint.has(index)) {
       text += "    {joint.name} needs no effort  (a motor that can't move)\n"
     }

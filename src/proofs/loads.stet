@@ -40,8 +40,8 @@ spec fn are_totals(
 }
 
 spec fn is_recorded(
-  effort: Speed?,
-  power: Speed?,
+  effort: Quantity?,
+  power: Quantity?,
   total: Fraction,
   motion: Motion,
   mechanism: Mechanism,
@@ -58,8 +58,8 @@ spec fn is_recorded(
 
 // The first `count` motions' totals have been made into efforts and powers.
 spec fn are_recorded(
-  efforts: Map<Size, Speed>,
-  powers: Map<Size, Speed>,
+  efforts: Map<Size, Quantity>,
+  powers: Map<Size, Quantity>,
   totals: [Fraction],
   count: Int,
   motions: [Motion],
@@ -83,8 +83,8 @@ spec fn are_recorded(
 }
 
 proof fn powers_are_exact(
-  efforts: Map<Size, Speed>,
-  powers: Map<Size, Speed>,
+  efforts: Map<Size, Quantity>,
+  powers: Map<Size, Quantity>,
   totals: [Fraction],
   motions: [Motion],
   mechanism: Mechanism,
@@ -220,7 +220,7 @@ proof fn no_held_power(paths: [List<Step>], motions: [Motion], mechanism: Mechan
 }
 
 proof fn sum_cancels_power(
-  sum: Speed,
+  sum: Quantity,
   total: Fraction,
   motors: Int,
   divisor: Int,
@@ -241,7 +241,7 @@ proof fn sum_cancels_power(
 
 // Efforts add up to a motion's sum just when they balance the loads in that motion.
 proof fn sum_is_balance(
-  sum: Speed,
+  sum: Quantity,
   total: Fraction,
   efforts: Efforts,
   motion: Motion,
@@ -300,8 +300,8 @@ proof fn motions_decide_balance(
 }
 
 proof fn efforts_are_exact(
-  sums: Map<Size, Speed>,
-  powers: Map<Size, Speed>,
+  sums: Map<Size, Quantity>,
+  powers: Map<Size, Quantity>,
   totals: [Fraction],
   paths: [List<Step>],
   motions: [Motion],

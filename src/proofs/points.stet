@@ -13,7 +13,7 @@ spec fn Shifting.is_given_by(self, link: [Fraction], position: [Fraction]) -> Bo
 
 // What's worked out from a fraction holds for any whole numbers that it stands for.
 pub proof fn same_part(
-  value: Speed?,
+  value: Quantity?,
   amount: Fraction,
   above: Int,
   unit: Int,
@@ -70,7 +70,7 @@ pub proof fn rests_in(motion: Motion, point: Int, path: [Step], mechanism: Mecha
 }
 
 proof fn no_speeds_means_still(
-  speeds: Map<Direction, Speed>,
+  speeds: Map<Direction, Quantity>,
   point: Int,
   motion: Motion,
   movement: Movement,

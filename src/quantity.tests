@@ -1,4 +1,4 @@
-fn speed_of(rate: Int, axis: [Int], lead_rate: Int, lead_axis: [Int]) -> Speed {
+fn speed_of(rate: Int, axis: [Int], lead_rate: Int, lead_axis: [Int]) -> Quantity {
   relative(
     Integer.from_int(rate),
     axis.map(part => Integer.from_int(part)),
@@ -37,9 +37,9 @@ test about {
   99_995, 100_000 => "1.000"
 }
 
-test "a speed that no float could hold is still rounded" {
+test "a quantity that no float could hold is still rounded" {
   huge = Integer.from_int(10).pow(400)
-  expect Speed { factor: Fraction.whole(huge), radicand: Integer.from_int(2) }.rounded()
+  expect Quantity { factor: Fraction.whole(huge), radicand: Integer.from_int(2) }.rounded()
     == "1.414e400"
 }
 

@@ -1,5 +1,6 @@
-// A speed, or a power, relative to one joint's speed. An axis's length can put a square root in it.
-part proofs/speed
+// An exact number in a report: a speed, an effort or a power, when the speed of a motion's lead is
+// 1. An axis's length can put a square root in it.
+part proofs/quantity
 
 import big { Integer }
 import ./fraction { Fraction }
@@ -7,7 +8,7 @@ import ./integers
 
 // Its value is factor * sqrt(radicand). The radicand is positive, and is 1 if the value is
 // rational.
-pub data Speed { factor: Fraction, radicand: Integer }
+pub data Quantity { factor: Fraction, radicand: Integer }
 
 pub spec fn square_of_length(axis: [Integer]) -> Int {
   claim result >= 0
@@ -18,7 +19,7 @@ pub spec fn square_of_length(axis: [Integer]) -> Int {
 
 // Its value is above * sqrt(above_square) / (below * sqrt(below_square)), since the two have the
 // same sign and the same square.
-pub spec fn Speed.is_ratio(
+pub spec fn Quantity.is_ratio(
   self,
   above: Int,
   above_square: Int,
@@ -38,7 +39,12 @@ pub spec fn Speed.is_ratio(
 
 // The speed of a joint when the lead joint's is 1. Each one's speed is its rate times the length of
 // its axis.
-pub fn relative(rate: Integer, axis: [Integer], lead_rate: Integer, lead_axis: [Integer]) -> Speed {
+pub fn relative(
+  rate: Integer,
+  axis: [Integer],
+  lead_rate: Integer,
+  lead_axis: [Integer],
+) -> Quantity {
   proved require square_of_length(axis) > 0
   claim result.is_ratio(
     rate.value(),
@@ -51,7 +57,7 @@ pub fn relative(rate: Integer, axis: [Integer], lead_rate: Integer, lead_axis: [
   ratio = Fraction(squared_length(axis), squared_length(lead_axis))
   above = square_root(ratio.numerator)
   below = square_root(ratio.denominator)
-  speed = Speed {
+  speed = Quantity {
     factor: Fraction(rate.mul(above.whole).mul(below.whole), lead_rate.mul(ratio.denominator)),
     radicand: above.radicand.mul(below.radicand),
   }
@@ -69,8 +75,8 @@ pub fn relative(rate: Integer, axis: [Integer], lead_rate: Integer, lead_axis: [
   speed
 }
 
-// What a quantity that grows with a motion's rates comes to, when the lead joint's speed is 1.
-pub fn per_lead(amount: Fraction, lead_rate: Integer, lead_axis: [Integer]) -> Speed {
+// What an amount that grows with a motion's rates comes to, when the lead joint's speed is 1.
+pub fn per_lead(amount: Fraction, lead_rate: Integer, lead_axis: [Integer]) -> Quantity {
   proved require lead_rate.value() > 0 and square_of_length(lead_axis) > 0
   claim result.is_ratio(
     amount.numerator.value(),
@@ -79,7 +85,7 @@ pub fn per_lead(amount: Fraction, lead_rate: Integer, lead_axis: [Integer]) -> S
     square_of_length(lead_axis),
   )
 
-  if amount.is_zero() { return Speed { factor: amount, radicand: integers.one() } }
+  if amount.is_zero() { return Quantity { factor: amount, radicand: integers.one() } }
   relative(amount.numerator, [integers.one()], lead_rate.mul(amount.denominator), lead_axis)
 }
 
@@ -128,28 +134,28 @@ fn square_root(number: Integer) -> Root {
   Root { whole, radicand }
 }
 
-pub fn Speed.is_negative(self) -> Bool {
+pub fn Quantity.is_negative(self) -> Bool {
   claim result == (@factor.numerator.value() < 0)
 
   @factor.numerator.sign() < 0
 }
 
-pub fn Speed.abs(self) -> Speed {
-  Speed { ..self, factor: if @is_negative() { @factor.neg() } else { @factor } }
+pub fn Quantity.abs(self) -> Quantity {
+  Quantity { ..self, factor: if @is_negative() { @factor.neg() } else { @factor } }
 }
 
-pub fn Speed.is_whole(self) -> Bool {
+pub fn Quantity.is_whole(self) -> Bool {
   @radicand == integers.one() and @factor.denominator == integers.one()
 }
 
-pub spec fn Speed.spelling(self) -> [u8] {
+pub spec fn Quantity.spelling(self) -> [u8] {
   factor = @factor.spelling()
   if @radicand.value() == 1 { return factor }
   prefix = if factor == "1" { "".bytes } else if factor == "-1" { "-".bytes } else { factor + "*" }
   prefix + "sqrt(" + signed_decimal(@radicand.value()) + ")"
 }
 
-pub Speed is Shown {
+pub Quantity is Shown {
   fn text(self) -> Text {
     claim result == @spelling()
 
@@ -163,8 +169,8 @@ pub Speed is Shown {
   }
 }
 
-// A speed that isn't zero, to four significant digits. It uses no floats, which could overflow.
-pub fn Speed.rounded(self) -> Text {
+// A quantity that isn't zero, to four significant digits. It uses no floats, which could overflow.
+pub fn Quantity.rounded(self) -> Text {
   above = @factor.numerator.pow(2).mul(@radicand)
   below = @factor.denominator.pow(2)
 

@@ -1,8 +1,8 @@
-// The algebra behind a speed's square root.
-part of speed
+// The algebra behind a quantity's square root.
+part of quantity
 
 proof fn roots_give_ratio(
-  speed: Speed,
+  speed: Quantity,
   ratio: Fraction,
   above: Root,
   below: Root,
@@ -45,8 +45,8 @@ proof fn same_squares(
   prove top * top * radicand * b == bottom * bottom * a
 }
 
-// A speed that's one ratio over a square root is another just when the two ratios are equal.
-pub proof fn Speed.has_one_ratio(
+// A quantity that's one ratio over a square root is another just when the two ratios are equal.
+pub proof fn Quantity.has_one_ratio(
   self,
   above: Int,
   below: Int,
