@@ -16,11 +16,11 @@ import ./velocity { Direction }
 pub type Verdict = controlled | locked | not_controlled
 
 // A motion as it's printed. It has the speed of each joint that moves, when the lead's is 1.
-pub data Speeds { lead: Size, by_joint: Map<Size, Quantity> }
+pub data ScaledMotion { lead: Size, speeds: Map<Size, Quantity> }
 
 pub data Analysis {
   verdict: Verdict,
-  motions: List<Speeds>,
+  motions: List<ScaledMotion>,
   redundant: List<List<Direction>>,  // for each loop, the equations that follow from earlier ones
   tracks: List<Track>,               // for each point
   balance: Balance?,                 // none if the pose has no force or torque written
@@ -40,11 +40,11 @@ spec fn can_move_when_held(mechanism: Mechanism, pose: Pose) -> Bool {
   }
 }
 
-// These are the speeds that the rates give, for just the joints that move.
-spec fn Speeds.are_those_of(self, rates: Trial, pose: Pose) -> Bool {
+// It has the speeds that the rates give, for just the joints that move.
+spec fn ScaledMotion.is_scaled_from(self, rates: Trial, pose: Pose) -> Bool {
   rates.at(@lead) > 0
-    and (every joint: Size { @by_joint.has(joint) == (rates.at(joint) != 0) })
-    and every joint, speed in @by_joint {
+    and (every joint: Size { @speeds.has(joint) == (rates.at(joint) != 0) })
+    and every joint, speed in @speeds {
       speed.is_ratio(
         rates.at(joint),
         axis_square(pose, joint),
@@ -54,13 +54,13 @@ spec fn Speeds.are_those_of(self, rates: Trial, pose: Pose) -> Bool {
     }
 }
 
-spec fn Speeds.are_possible(self, mechanism: Mechanism, pose: Pose) -> Bool {
+spec fn ScaledMotion.is_possible_in(self, mechanism: Mechanism, pose: Pose) -> Bool {
   any rates: Trial {
-    is_possible(rates, mechanism, pose) and @are_those_of(rates, pose)
+    is_possible(rates, mechanism, pose) and @is_scaled_from(rates, pose)
   }
 }
 
-spec fn Speeds.move_point(
+spec fn ScaledMotion.moves_point(
   self,
   point: Int,
   speeds: Map<Direction, Quantity>,
@@ -69,22 +69,22 @@ spec fn Speeds.move_point(
 ) -> Bool {
   any rates: Trial {
     is_possible(rates, mechanism, pose)
-      and @are_those_of(rates, pose)
-      and points.are_speeds_of(speeds, point, rates, @lead, mechanism, pose)
+      and @is_scaled_from(rates, pose)
+      and points.are_point_speeds(speeds, point, rates, @lead, mechanism, pose)
   }
 }
 
-spec fn are_speeds_of(speeds: [Speeds], motions: [Motion], pose: Pose) -> Bool {
-  speeds.size == motions.size and every index, motion in motions {
-    speeds[index].lead == motion.lead and speeds[index].are_those_of(as_trial(motion.rates), pose)
+spec fn are_scaled_from(shown: [ScaledMotion], motions: [Motion], pose: Pose) -> Bool {
+  shown.size == motions.size and every index, motion in motions {
+    shown[index].lead == motion.lead and shown[index].is_scaled_from(as_trial(motion.rates), pose)
   }
 }
 
-spec fn Speeds.leave_motors_still(self, mechanism: Mechanism) -> Bool {
-  every index, joint in mechanism.joints { not joint.is_motor or not @by_joint.has(index) }
+spec fn ScaledMotion.leaves_motors_still(self, mechanism: Mechanism) -> Bool {
+  every index, joint in mechanism.joints { not joint.is_motor or not @speeds.has(index) }
 }
 
-spec fn Speeds.are_driven(self, mechanism: Mechanism) -> Bool {
+spec fn ScaledMotion.is_led_by_motor(self, mechanism: Mechanism) -> Bool {
   mechanism.joints.get(@lead) is some(joint) and joint.is_motor
 }
 
@@ -127,25 +127,25 @@ pub fn of(mechanism: Mechanism, closed_loops: [Loop], pose: Pose) -> Analysis {
   claim (result.verdict == :locked) == not can_move(mechanism, pose)
 
   // The links can make each motion at exactly these speeds, and pull no joint apart.
-  claim every motion in result.motions { motion.are_possible(mechanism, pose) }
+  claim every motion in result.motions { motion.is_possible_in(mechanism, pose) }
 
   // A latched joint moves in none of them.
   claim every motion in result.motions {
     every joint, placement in pose.placements {
-      not (placement.is_latched and motion.by_joint.has(joint))
+      not (placement.is_latched and motion.speeds.has(joint))
     }
   }
 
   // A pose that isn't controlled has a motion that no motor leads, and no motor moves in those.
   claim (result.verdict == :not_controlled)
-    == any motion in result.motions { not motion.are_driven(mechanism) }
+    == any motion in result.motions { not motion.is_led_by_motor(mechanism) }
   claim every motion in result.motions {
-    motion.are_driven(mechanism) or motion.leave_motors_still(mechanism)
+    motion.is_led_by_motor(mechanism) or motion.leaves_motors_still(mechanism)
   }
 
   // No freedom is counted twice, since each motion is alone in moving its lead.
   claim every i, one in result.motions {
-    every j, other in result.motions { one.by_joint.has(other.lead) == (i == j) }
+    every j, other in result.motions { one.speeds.has(other.lead) == (i == j) }
   }
 
   // None is missed, since nothing can move once the leads are stopped.
@@ -182,7 +182,7 @@ pub fn of(mechanism: Mechanism, closed_loops: [Loop], pose: Pose) -> Analysis {
   // Each point has exactly the velocity that it's given, when the joints have a motion's speeds.
   claim every point, track in result.tracks {
     every index, motion in result.motions {
-      motion.move_point(point, track.in_motion(index), mechanism, pose)
+      motion.moves_point(point, track.in_motion(index), mechanism, pose)
     }
   }
 
@@ -208,7 +208,7 @@ pub fn of(mechanism: Mechanism, closed_loops: [Loop], pose: Pose) -> Analysis {
   // The efforts, or the powers, are exact at the motions' own speeds.
   claim if result.balance is some(balance) {
     any given: List<Motion> {
-      are_speeds_of(result.motions, given, pose) and balance.is_exact(given, mechanism, pose)
+      are_scaled_from(result.motions, given, pose) and balance.is_exact(given, mechanism, pose)
     }
   }
 
@@ -226,7 +226,7 @@ pub fn of(mechanism: Mechanism, closed_loops: [Loop], pose: Pose) -> Analysis {
   is_loaded = pose.sites.any(site => site.is_loaded)
   Analysis {
     verdict: verdict(found),
-    motions: motions.map(motion => speeds_in(motion, pose)),
+    motions: motions.map(motion => scaled(motion, pose)),
     redundant: List.filled_by(closed_loops.size, index => {
       Direction.all.filter(direction => found.is_redundant[6 * index + Int(direction)])
     }),
@@ -242,22 +242,22 @@ fn verdict(found: Freedoms) -> Verdict {
   if found.driven.is_empty() { :locked } else { :controlled }
 }
 
-fn speeds_in(motion: Motion, pose: Pose) -> Speeds {
+fn scaled(motion: Motion, pose: Pose) -> ScaledMotion {
   claim result.lead == motion.lead
   claim if as_trial(motion.rates).at(motion.lead) > 0 {
-    result.are_those_of(as_trial(motion.rates), pose)
+    result.is_scaled_from(as_trial(motion.rates), pose)
   }
 
   lead_rate = motion.rates[motion.lead]
   lead_axis = pose.placements[motion.lead].axis
   spec rates = as_trial(motion.rates)
-  var by_joint = Map<Size, Quantity>()
+  var speeds = Map<Size, Quantity>()
   for index, rate in motion.rates {
     invariant every joint: Size {
-      by_joint.has(joint) == (joint < index and rates.at(joint) != 0)
+      speeds.has(joint) == (joint < index and rates.at(joint) != 0)
     }
 
-    invariant every joint, found in by_joint {
+    invariant every joint, found in speeds {
       found.is_ratio(
         rates.at(joint),
         axis_square(pose, joint),
@@ -267,8 +267,8 @@ fn speeds_in(motion: Motion, pose: Pose) -> Speeds {
     }
 
     if rate.is_zero() { continue }
-    by_joint[index] = quantity.relative(rate, pose.placements[index].axis, lead_rate, lead_axis)
+    speeds[index] = quantity.relative(rate, pose.placements[index].axis, lead_rate, lead_axis)
   }
 
-  Speeds { lead: motion.lead, by_joint }
+  ScaledMotion { lead: motion.lead, speeds }
 }

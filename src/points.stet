@@ -25,7 +25,7 @@ pub spec fn Track.in_motion(self, index: Int) -> Map<Direction, Quantity> {
 pub data Route { path: List<Step>, moves_in: List<Bool> }
 
 // However the links make these rates, the speeds are the point's, leaving out just the zeros.
-pub spec fn are_speeds_of(
+pub spec fn are_point_speeds(
   speeds: Map<Direction, Quantity>,
   point: Int,
   rates: Trial,
@@ -91,7 +91,7 @@ pub fn track(
       continue
     }
 
-    speeds = speeds_in(motion, mechanism, pose, point, route.path)
+    speeds = point_speeds(motion, mechanism, pose, point, route.path)
     if speeds.is_empty() { continue }
     if not mechanism.joints[motion.lead].is_motor { found.is_held = false }
     found.by_motion[index] = speeds
@@ -112,7 +112,7 @@ pub spec fn Track.follows(
 ) -> Bool {
   every index, motion in motions {
     index >= count
-      or are_speeds_of(
+      or are_point_speeds(
         @in_motion(index),
         point,
         as_trial(motion.rates),
@@ -169,7 +169,7 @@ pub fn routes(mechanism: Mechanism, motions: [Motion]) -> List<Route> {
   found.map(route => route else panic("the reader refuses a loose link"))
 }
 
-fn speeds_in(
+fn point_speeds(
   motion: Motion,
   mechanism: Mechanism,
   pose: Pose,
@@ -177,7 +177,7 @@ fn speeds_in(
   path: [Step],
 ) -> Map<Direction, Quantity> {
   proved require is_path_to(path, point, mechanism) and entry(motion.rates, motion.lead) > 0
-  claim are_speeds_of(result, point, as_trial(motion.rates), motion.lead, mechanism, pose)
+  claim are_point_speeds(result, point, as_trial(motion.rates), motion.lead, mechanism, pose)
 
   parts = velocity_of(mechanism, pose, point, path, motion.rates)
   (lead_rate, lead_axis) = (motion.rates[motion.lead], pose.placements[motion.lead].axis)

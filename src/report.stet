@@ -1,5 +1,5 @@
 // Analyzes each pose of a description, and puts the results into words.
-import ./analysis { Analysis, Speeds, Verdict }
+import ./analysis { Analysis, ScaledMotion, Verdict }
 import ./loads { Balance }
 import ./loops { Loop }
 import ./mechanism { Description, Joint, Mechanism, Pose }
@@ -98,7 +98,7 @@ fn latched_line(joints: [Joint], pose: Pose) -> Text {
   if names.is_empty() { "" } else { "  Latched: {listed(names)}\n" }
 }
 
-fn independent_motions(joints: [Joint], motions: [Speeds]) -> Text {
+fn independent_motions(joints: [Joint], motions: [ScaledMotion]) -> Text {
   // Each motion is printed once, under its own number.
   claim result
     == "  Independent motions: {motions.size}\n".bytes + range_list(0, motions.size)
@@ -109,14 +109,14 @@ fn independent_motions(joints: [Joint], motions: [Speeds]) -> Text {
   text
 }
 
-fn motion_lines(joints: [Joint], number: Int, motion: Speeds) -> Text {
+fn motion_lines(joints: [Joint], number: Int, motion: ScaledMotion) -> Text {
   // There's a line for each joint that moves, with its own name and its own speed.
   claim result
-    == motion_heading(number, joints[motion.lead]).bytes + motion.by_joint.entry_list()
+    == motion_heading(number, joints[motion.lead]).bytes + motion.speeds.entry_list()
       .flat_map(entry => quantity_line(joints[entry.key].name, entry.value).bytes)
 
   var text = motion_heading(number, joints[motion.lead])
-  for joint, value in motion.by_joint { text += quantity_line(joints[joint].name, value) }
+  for joint, value in motion.speeds { text += quantity_line(joints[joint].name, value) }
   text
 }
 
@@ -134,18 +134,18 @@ fn quantity_line(name: Str, value: Quantity, indent: Str = "      ") -> Text {
   "{indent}{name} = {value}{rounded}\n"
 }
 
-fn joint_speeds(joints: [Joint], motions: [Speeds]) -> Text {
+fn joint_speeds(joints: [Joint], motions: [ScaledMotion]) -> Text {
   lines = List.filled_by(joints.size, index => "    {joint_speed(joints, index, motions)}\n")
   "  Speeds relative to the motors:\n{lines.join("")}"
 }
 
 // Every motion is a sum of the independent ones, each scaled by the speed of the joint that leads
 // it.
-fn joint_speed(joints: [Joint], index: Size, motions: [Speeds]) -> Text {
+fn joint_speed(joints: [Joint], index: Size, motions: [ScaledMotion]) -> Text {
   joint = joints[index]
   var formula = "", is_loose = false
   for motion in motions {
-    value = motion.by_joint.get(index) else continue
+    value = motion.speeds.get(index) else continue
     if motion.lead == index {
       role = if joint.is_motor { "a motor" } else { "not set by the motors" }
       return "{joint.name} is {role}"
@@ -174,11 +174,11 @@ table speed_remark(is_motor: Bool, can_move: Bool, is_loose: Bool) -> Str {
   false | _     | false => ""
 }
 
-fn held_motions(joints: [Joint], motions: [Speeds]) -> Text {
+fn held_motions(joints: [Joint], motions: [ScaledMotion]) -> Text {
   var lines = List<Text>()
   for index, motion in motions {
     if joints[motion.lead].is_motor { continue }
-    moving = motion.by_joint.map((joint, _) => joints[joint].name)
+    moving = motion.speeds.map((joint, _) => joints[joint].name)
     lines.push("    Motion {index + 1}, which moves {listed(moving)}\n")
   }
 
@@ -262,13 +262,13 @@ fn power_lines(powers: Map<Size, Quantity>) -> Text {
 }
 
 // A motor that moves but leads no motion gets no line, since it's in its leaders' sums.
-fn effort_lines(joints: [Joint], motions: [Speeds], efforts: Map<Size, Quantity>) -> Text {
+fn effort_lines(joints: [Joint], motions: [ScaledMotion], efforts: Map<Size, Quantity>) -> Text {
   var text = ""
   for index, joint in joints {
     if not joint.is_motor { continue }
     if motions.find_where(motion => motion.lead == index) is some(led) {
       text += quantity_line(effort_sum(joints, motions[led]), efforts[led], "    ")
-    } else if not motions.any(motion => motion.by_joint.has(index)) {
+    } else if not motions.any(motion => motion.speeds.has(index)) {
       text += "    {joint.name} needs no effort  (a motor that can't move)\n"
     }
   }
@@ -277,9 +277,9 @@ fn effort_lines(joints: [Joint], motions: [Speeds], efforts: Map<Size, Quantity>
 }
 
 // Motors that keep in step can share a load in many ways, so only this sum is known.
-fn effort_sum(joints: [Joint], motion: Speeds) -> Text {
+fn effort_sum(joints: [Joint], motion: ScaledMotion) -> Text {
   var sum = ""
-  for index, value in motion.by_joint {
+  for index, value in motion.speeds {
     if joints[index].is_motor {
       sum += term(value, joints[index].name, is_first: sum.is_empty())
     }

@@ -77,7 +77,7 @@ proof fn no_speeds_means_still(
   mechanism: Mechanism,
   pose: Pose,
 ) {
-  require are_speeds_of(speeds, point, as_trial(motion.rates), motion.lead, mechanism, pose)
+  require are_point_speeds(speeds, point, as_trial(motion.rates), motion.lead, mechanism, pose)
   require movement.has_rates(as_trial(motion.rates), mechanism, pose)
   claim speeds.is_empty() == (movement.of_point(point, mechanism, pose) == Velocity {})
 }
