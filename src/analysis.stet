@@ -16,7 +16,7 @@ import ./velocity { Direction }
 pub type Verdict = controlled | locked | not_controlled
 
 // A motion as it's printed. It has the speed of each joint that moves, when the lead's is 1.
-pub data ScaledMotion { lead: Size, speeds: Map<Size, Quantity> }
+pub data ScaledMotion { lead: Size, is_driven: Bool, speeds: Map<Size, Quantity> }
 
 pub data Analysis {
   verdict: Verdict,
@@ -136,6 +136,9 @@ pub fn of(mechanism: Mechanism, closed_loops: [Loop], pose: Pose) -> Analysis {
     }
   }
 
+  // A motion is marked as driven exactly when a motor leads it.
+  claim every motion in result.motions { motion.is_driven == motion.is_led_by_motor(mechanism) }
+
   // A pose that isn't controlled has a motion that no motor leads, and no motor moves in those.
   claim (result.verdict == :not_controlled)
     == any motion in result.motions { not motion.is_led_by_motor(mechanism) }
@@ -220,13 +223,19 @@ pub fn of(mechanism: Mechanism, closed_loops: [Loop], pose: Pose) -> Analysis {
     redundant_means_enforced(number, equations, closed_loops, mechanism, pose)
   }
 
-  motions = found.motions()
+  motions = found.motions
   prove basis.is_basis(motions, mechanism, pose)
+  shown = motions.map(motion => scaled(motion, pose))
+  prove are_scaled_from(shown, motions, pose)
+  prove every i, one in shown {
+    every j, other in shown { one.speeds.has(other.lead) == (i == j) }
+  }
+
   routes = points.routes(mechanism, motions)
   is_loaded = pose.sites.any(site => site.is_loaded)
   Analysis {
     verdict: verdict(found),
-    motions: motions.map(motion => scaled(motion, pose)),
+    motions: shown,
     redundant: List.filled_by(closed_loops.size, index => {
       Direction.all.filter(direction => found.is_redundant[6 * index + Int(direction)])
     }),
@@ -239,11 +248,11 @@ pub fn of(mechanism: Mechanism, closed_loops: [Loop], pose: Pose) -> Analysis {
 
 fn verdict(found: Freedoms) -> Verdict {
   if not found.is_controlled() { return :not_controlled }
-  if found.driven.is_empty() { :locked } else { :controlled }
+  if found.motions.is_empty() { :locked } else { :controlled }
 }
 
 fn scaled(motion: Motion, pose: Pose) -> ScaledMotion {
-  claim result.lead == motion.lead
+  claim result.lead == motion.lead and result.is_driven == motion.is_driven
   claim if as_trial(motion.rates).at(motion.lead) > 0 {
     result.is_scaled_from(as_trial(motion.rates), pose)
   }
@@ -270,5 +279,5 @@ fn scaled(motion: Motion, pose: Pose) -> ScaledMotion {
     speeds[index] = quantity.relative(rate, pose.placements[index].axis, lead_rate, lead_axis)
   }
 
-  ScaledMotion { lead: motion.lead, speeds }
+  ScaledMotion { lead: motion.lead, is_driven: motion.is_driven, speeds }
 }

@@ -8,17 +8,20 @@ import ./kinematics { Efforts, Loading, Movement, State, Vector, Velocity, is_po
 import ./mechanism { Joint, Mechanism, Pose }
 import ./velocity { Direction, part_of }
 
-pub spec fn is_driven(motion: Motion, mechanism: Mechanism) -> Bool {
+pub spec fn is_led_by_motor(motion: Motion, mechanism: Mechanism) -> Bool {
   mechanism.joints.get(motion.lead) is some(joint) and joint.is_motor
 }
 
-// The motions are possible, independent and complete, and one that no motor leads moves no motor.
+// The motions are possible, independent and complete. Those that a motor leads are marked as
+// driven, and the others move no motor.
 pub spec fn is_basis(motions: [Motion], mechanism: Mechanism, pose: Pose) -> Bool {
   (every motion in motions {
     motion.lead < mechanism.joints.size
+      and motion.is_driven == is_led_by_motor(motion, mechanism)
       and entry(motion.rates, motion.lead) > 0
       and is_possible(as_trial(motion.rates), mechanism, pose)
-      and (is_driven(motion, mechanism) or holds_motors(as_trial(motion.rates), mechanism.joints))
+      and (is_led_by_motor(motion, mechanism)
+        or holds_motors(as_trial(motion.rates), mechanism.joints))
   })
     and are_independent(motions)
     and every rates: Trial {

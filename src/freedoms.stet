@@ -4,18 +4,16 @@ import ./elimination { Equation, Rates, System, Trial, as_trial, entry, satisfie
 import ./mechanism { Joint }
 import ./rehearsal
 
-// Each independent motion is led by a joint that's still in all the others.
-pub data Motion { lead: Size, rates: Rates }
+// Each independent motion is led by a joint that's still in all the others. It's driven if that
+// joint is a motor. Otherwise every motor is still in it, so it's left when the motors are held.
+pub data Motion { lead: Size, is_driven: Bool, rates: Rates }
 
 pub data Freedoms {
-  driven: List<Motion>,      // the independent motions that a motor leads
-  held: List<Motion>,        // the rest of them, in which every motor is still
+  motions: List<Motion>,     // the driven ones first, and otherwise in the order of their leads
   is_redundant: List<Bool>,  // for each loop equation, whether it follows from those before it
 }
 
-pub fn Freedoms.is_controlled(self) -> Bool { @held.is_empty() }
-
-pub fn Freedoms.motions(self) -> List<Motion> { @driven + @held }
+pub fn Freedoms.is_controlled(self) -> Bool { @motions.all(motion => motion.is_driven) }
 
 spec fn stops_joints(rates: Trial, latched: [Size]) -> Bool {
   every joint in latched { rates.at(joint) == 0 }
@@ -71,7 +69,7 @@ pub fn solve(joints: [Joint], equations: [Equation], latched: [Size]) -> Freedom
   require every joint in latched { joint < joints.size }
 
   // Every motion satisfies every equation exactly, moves no latched joint, and moves its lead.
-  claim every motion in result.driven + result.held { is_real(motion, joints, equations, latched) }
+  claim every motion in result.motions { is_real(motion, joints, equations, latched) }
 
   // If the pose is called controlled, holding the motors stops every joint.
   claim if result.is_controlled() {
@@ -82,22 +80,22 @@ pub fn solve(joints: [Joint], equations: [Equation], latched: [Size]) -> Freedom
     }
   }
 
-  // Otherwise there's a held motion to show for it, and no held motion moves a motor.
-  claim (result.is_controlled() or result.held.size > 0)
-    and every motion in result.held { holds_motors(as_trial(motion.rates), joints) }
+  // Otherwise a motion that isn't driven shows why, since no such motion moves a motor.
+  claim every motion in result.motions {
+    motion.is_driven or holds_motors(as_trial(motion.rates), joints)
+  }
 
-  claim every motion in result.driven { motion.lead < joints.size and joints[motion.lead].is_motor }
-  claim every motion in result.held {
-    motion.lead < joints.size and not joints[motion.lead].is_motor
+  claim every motion in result.motions {
+    motion.lead < joints.size and motion.is_driven == joints[motion.lead].is_motor
   }
 
   // No motion is a combination of the others, since each is alone in moving its lead.
-  claim are_independent(result.driven + result.held)
+  claim are_independent(result.motions)
 
   // None is missing. Take any solution, subtract the combination of these motions that has the same
   // rates at the leads, and nothing is left.
   claim every rates: Trial {
-    if is_allowed(rates, equations, latched) and stops_leads(rates, result.driven + result.held) {
+    if is_allowed(rates, equations, latched) and stops_leads(rates, result.motions) {
       is_still(rates, joints)
     }
   }
@@ -112,42 +110,34 @@ pub fn solve(joints: [Joint], equations: [Equation], latched: [Size]) -> Freedom
   var (system, is_redundant) = solve_loops(equations, widths, is_motor)
   add_latches(edit system, latched, widths)
 
-  var driven = List<Motion>(), held = List<Motion>()
-  for lead, joint in joints {
-    invariant every motion in driven {
-      motion.lead < lead and joints[motion.lead].is_motor and is_basic(motion, system)
-    }
+  motions = leads(system).map(lead => {
+    Motion { lead, is_driven: is_motor[lead], rates: system.solution(lead) }
+  })
 
-    invariant every motion in held {
-      motion.lead < lead
-        and holds_motors(as_trial(motion.rates), joints)
-        and not joints[motion.lead].is_motor
-        and is_basic(motion, system)
-    }
-
-    // Every free joint leads a motion, which is why none is missing.
-    invariant every free in 0..lead {
-      if system.is_free(free) {
-        driven.any(motion => motion.lead == free) or held.any(motion => motion.lead == free)
-      }
-    }
-
-    if not system.is_free(lead) { continue }
-    motion = Motion { lead, rates: system.solution(lead) }
-    if joint.is_motor { driven.push(motion) } else { held.push(motion) }
-  }
-
+  prove every motion in motions { is_basic(motion, system) }
   prove every rates: Trial {
-    if system.allows(rates) and stops_leads(rates, driven) and stops_leads(rates, held) {
-      is_still(rates, joints)
-    }
+    if system.allows(rates) and stops_leads(rates, motions) { is_still(rates, joints) }
   } by {
-    if system.allows(rates) and stops_leads(rates, driven) and stops_leads(rates, held) {
-      system.free_joints_decide(rates)
-    }
+    if system.allows(rates) and stops_leads(rates, motions) { system.free_joints_decide(rates) }
   }
 
-  Freedoms { driven, held, is_redundant }
+  Freedoms { motions, is_redundant }
+}
+
+// Every free joint leads one motion, which is why none is missing. The motors come first.
+fn leads(system: System) -> List<Size> {
+  claim every joint: Size {
+    result.has(joint) == (joint < system.is_motor.size and system.is_free(joint))
+  }
+
+  claim every i in 0..result.size {
+    every j in 0..i { result[j] != result[i] }
+  }
+
+  List
+    .filled_by(system.is_motor.size, joint => Size(joint))
+    .filter(joint => system.is_free(joint))
+    .sorted_by(joint => not system.is_motor[joint])
 }
 
 // Returns the solved System, and the Echelon's judgment of whether each equation is redundant.

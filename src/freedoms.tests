@@ -27,7 +27,8 @@ fn four_bar(motors: Str, b: Str, c: Str) -> Text {
     """)
 
   redundant = found.is_redundant.count(is_redundant => is_redundant)
-  "{found.driven.size} driven, {found.held.size} held, {redundant} redundant"
+  driven = found.motions.count(motion => motion.is_driven)
+  "{driven} driven, {found.motions.size - driven} held, {redundant} redundant"
 }
 
 test four_bar {
@@ -49,8 +50,8 @@ test "the counts and the verdict match the model's" (seed: u64) {
   found = freedoms_of(sample.description())
   motion_count = sample.motion_count([])
   held_count = sample.held_motion_count()
-  expect found.motions().size == motion_count
-  expect found.held.size == held_count
+  expect found.motions.size == motion_count
+  expect found.motions.count(motion => not motion.is_driven) == held_count
   expect found.is_controlled() == (held_count == 0)
 
   // A joint has five constraints, and each one that isn't redundant takes away a freedom.

@@ -2,7 +2,7 @@
 // the loads' have to add up to zero.
 part proofs/loads
 
-import ./basis { Gauge, is_basis, is_driven }
+import ./basis { Gauge, is_basis, is_led_by_motor }
 import ./elimination { Trial, as_trial, entry }
 import ./fraction { Fraction }
 import ./freedoms { Motion, holds_motors, is_still }
@@ -53,7 +53,7 @@ spec fn are_efforts_of(
   mechanism: Mechanism,
   pose: Pose,
 ) -> Bool {
-  (every index, motion in motions { sums.has(index) == is_driven(motion, mechanism) })
+  (every index, motion in motions { sums.has(index) == is_led_by_motor(motion, mechanism) })
     and every efforts: Efforts {
       if efforts.divisor > 0 {
         efforts.balance_loads(mechanism, pose) == every index, motion in motions {
@@ -85,10 +85,10 @@ spec fn are_powers_of(
   pose: Pose,
 ) -> Bool {
   (every index, _ in powers {
-    index < motions.size and not is_driven(motions[index], mechanism)
+    index < motions.size and not is_led_by_motor(motions[index], mechanism)
   })
     and every index, motion in motions {
-      is_driven(motion, mechanism) or is_power_in(powers.get(index), motion, mechanism, pose)
+      is_led_by_motor(motion, mechanism) or is_power_in(powers.get(index), motion, mechanism, pose)
     }
 }
 
@@ -119,7 +119,7 @@ pub fn balance(mechanism: Mechanism, pose: Pose, routes: [Route], motions: [Moti
     invariant are_recorded(efforts, powers, totals, index, motions, mechanism, pose)
 
     (lead_rate, lead_axis) = (motion.rates[motion.lead], pose.placements[motion.lead].axis)
-    if mechanism.joints[motion.lead].is_motor {
+    if motion.is_driven {
       efforts[index] = quantity.per_lead(totals[index].neg(), lead_rate, lead_axis)
     } else if not totals[index].is_zero() {
       powers[index] = quantity.per_lead(totals[index], lead_rate, lead_axis)

@@ -2,7 +2,7 @@
 part proofs/points
 
 import big { Integer }
-import ./basis { Gauge, is_basis, is_driven }
+import ./basis { Gauge, is_basis, is_led_by_motor }
 import ./elimination { Trial, as_trial, entry }
 import ./fraction { Fraction }
 import ./freedoms { Motion, holds_motors, is_still }
@@ -83,7 +83,7 @@ pub fn track(
     invariant every done, speeds in found.by_motion { done < index and not speeds.is_empty() }
     invariant found.follows(point, index, motions, mechanism, pose)
     invariant found.is_held == every done in 0..index {
-      is_driven(motions[done], mechanism) or found.in_motion(done).is_empty()
+      is_led_by_motor(motions[done], mechanism) or found.in_motion(done).is_empty()
     }
 
     if not route.moves_in[index] {
@@ -93,7 +93,7 @@ pub fn track(
 
     speeds = point_speeds(motion, mechanism, pose, point, route.path)
     if speeds.is_empty() { continue }
-    if not mechanism.joints[motion.lead].is_motor { found.is_held = false }
+    if not motion.is_driven { found.is_held = false }
     found.by_motion[index] = speeds
   }
 

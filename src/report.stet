@@ -112,17 +112,17 @@ fn independent_motions(joints: [Joint], motions: [ScaledMotion]) -> Text {
 fn motion_lines(joints: [Joint], number: Int, motion: ScaledMotion) -> Text {
   // There's a line for each joint that moves, with its own name and its own speed.
   claim result
-    == motion_heading(number, joints[motion.lead]).bytes + motion.speeds.entry_list()
+    == motion_heading(joints, number, motion).bytes + motion.speeds.entry_list()
       .flat_map(entry => quantity_line(joints[entry.key].name, entry.value).bytes)
 
-  var text = motion_heading(number, joints[motion.lead])
+  var text = motion_heading(joints, number, motion)
   for joint, value in motion.speeds { text += quantity_line(joints[joint].name, value) }
   text
 }
 
-fn motion_heading(number: Int, lead: Joint) -> Text {
-  leader = if lead.is_motor { "motor" } else { "the unpowered joint" }
-  "    Motion {number}, led by {leader} {lead.name}\n"
+fn motion_heading(joints: [Joint], number: Int, motion: ScaledMotion) -> Text {
+  leader = if motion.is_driven { "motor" } else { "the unpowered joint" }
+  "    Motion {number}, led by {leader} {joints[motion.lead].name}\n"
 }
 
 fn quantity_line(name: Str, value: Quantity, indent: Str = "      ") -> Text {
@@ -147,13 +147,12 @@ fn joint_speed(joints: [Joint], index: Size, motions: [ScaledMotion]) -> Text {
   for motion in motions {
     value = motion.speeds.get(index) else continue
     if motion.lead == index {
-      role = if joint.is_motor { "a motor" } else { "not set by the motors" }
+      role = if motion.is_driven { "a motor" } else { "not set by the motors" }
       return "{joint.name} is {role}"
     }
 
-    lead = joints[motion.lead]
-    formula += term(value, lead.name, is_first: formula.is_empty())
-    if not lead.is_motor { is_loose = true }
+    formula += term(value, joints[motion.lead].name, is_first: formula.is_empty())
+    if not motion.is_driven { is_loose = true }
   }
 
   remark = speed_remark(joint.is_motor, not formula.is_empty(), is_loose)
@@ -177,7 +176,7 @@ table speed_remark(is_motor: Bool, can_move: Bool, is_loose: Bool) -> Str {
 fn held_motions(joints: [Joint], motions: [ScaledMotion]) -> Text {
   var lines = List<Text>()
   for index, motion in motions {
-    if joints[motion.lead].is_motor { continue }
+    if motion.is_driven { continue }
     moving = motion.speeds.map((joint, _) => joints[joint].name)
     lines.push("    Motion {index + 1}, which moves {listed(moving)}\n")
   }

@@ -49,7 +49,7 @@ spec fn is_recorded(
 ) -> Bool {
   (above, square) = (total.numerator.value(), axis_square(pose, motion.lead))
   below = entry(motion.rates, motion.lead) * total.denominator.value()
-  if is_driven(motion, mechanism) {
+  if is_led_by_motor(motion, mechanism) {
     power is none and effort is some(sum) and sum.is_ratio(-above, 1, below, square)
   } else {
     effort is none and is_part(power, above, below, square)
@@ -95,7 +95,9 @@ proof fn powers_are_exact(
   claim are_powers_of(powers, motions, mechanism, pose)
 
   prove every index, motion in motions {
-    if not is_driven(motion, mechanism) { is_power_in(powers.get(index), motion, mechanism, pose) }
+    if not is_led_by_motor(motion, mechanism) {
+      is_power_in(powers.get(index), motion, mechanism, pose)
+    }
   } by {
     (rate, square) = (entry(motion.rates, motion.lead), axis_square(pose, motion.lead))
     unit = scale(pose) * scale(pose)
@@ -196,7 +198,7 @@ proof fn held_motion_is_balanced(
 
 spec fn are_powerless(motions: [Motion], mechanism: Mechanism, pose: Pose) -> Bool {
   every motion in motions {
-    is_driven(motion, mechanism) or is_power_in(none, motion, mechanism, pose)
+    is_led_by_motor(motion, mechanism) or is_power_in(none, motion, mechanism, pose)
   }
 }
 
@@ -252,7 +254,8 @@ proof fn sum_is_balance(
 
   require efforts.divisor > 0 and rate > 0 and kinematics.is_possible(rates, mechanism, pose)
   require is_total(total, pose.sites.size, rates, mechanism, pose)
-  require is_driven(motion, mechanism) and is_recorded(sum, none, total, motion, mechanism, pose)
+  require is_led_by_motor(motion, mechanism)
+    and is_recorded(sum, none, total, motion, mechanism, pose)
 
   claim add_up_to(sum, efforts, motion, mechanism, pose)
     == Gauge.net_power(efforts).is_zero_in(motion, mechanism, pose)

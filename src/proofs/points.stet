@@ -94,15 +94,15 @@ proof fn held_motions_decide(
   require found.follows(point, motions.size, motions, mechanism, pose)
 
   claim stays_put(point, mechanism, pose) == every index, motion in motions {
-    is_driven(motion, mechanism) or found.in_motion(index).is_empty()
+    is_led_by_motor(motion, mechanism) or found.in_motion(index).is_empty()
   }
 
   if stays_put(point, mechanism, pose) {
     prove every index, motion in motions {
-      is_driven(motion, mechanism) or found.in_motion(index).is_empty()
+      is_led_by_motor(motion, mechanism) or found.in_motion(index).is_empty()
     } by {
       prove every movement: Movement {
-        if not is_driven(motion, mechanism)
+        if not is_led_by_motor(motion, mechanism)
             and movement.has_rates(as_trial(motion.rates), mechanism, pose) {
           found.in_motion(index).is_empty()
         }
@@ -112,7 +112,7 @@ proof fn held_motions_decide(
       }
     }
   } else if every index, motion in motions {
-    is_driven(motion, mechanism) or found.in_motion(index).is_empty()
+    is_led_by_motor(motion, mechanism) or found.in_motion(index).is_empty()
   } {
     prove every state: State {
       if state.is_real(mechanism, pose) and holds_motors(state.rates, mechanism.joints) {
