@@ -1,12 +1,11 @@
 // Checks every line of a sample's report. The model says what each should be, apart from the loops
 // and the speeds, which are read back and checked where they're first printed.
 import ./model { Sample, Terms }
+import ./printed { PrintedMotion, float_of, joint_index, printed_motions }
 import ./reader
 import ./report
 
 fn names(joints: [Int]) -> Text { joints.map(joint => "J{joint}").join(", ") }
-
-fn joint_index(name: Str) -> Int { name.trim_prefix("J").to_int() else panic("it's a sample's") }
 
 // The joints whose links are already connected by those before them.
 fn closing_joints(sample: Sample) -> List<Int> {
@@ -21,7 +20,7 @@ fn closing_joints(sample: Sample) -> List<Int> {
 }
 
 // Each loop ends with the joint that closes it, and has only earlier ones before that.
-fn printed_loops(sample: Sample, text: Str) -> List<List<Int>> {
+fn checked_loops(sample: Sample, text: Str) -> List<List<Int>> {
   loops = text.lines()
     .filter(line => line.starts_with("  Loop "))
     .map(line => line.words().list()[2..].map(word => joint_index(word.trim_suffix(","))))
@@ -79,31 +78,15 @@ fn expected_leads(sample: Sample) -> List<Int> {
   leads
 }
 
-// report.tests checks these exact speeds against the model.
-type Motion { lead: Int, is_driven: Bool, speeds: Map<Int, Text> }
-
-fn printed_motions(sample: Sample, text: Str) -> List<Motion> {
-  blocks = text.cut_text("\n\n  Speeds relative").0.split_text("\n    Motion ").list()[1..]
-  leads = expected_leads(sample)
-  expect blocks.size == leads.size
-  List.filled_by(leads.size, index => {
-    lines = blocks[index].lines()[1..].map(line => line.words().list())
-    speeds = Map.of(lines, words => (joint_index(words[0]), copy words[2]))
-    expect speeds.keys().is_sorted() and speeds.get(leads[index]) == "1"
-    Motion { lead: leads[index], is_driven: sample.joints[leads[index]].is_motor, speeds }
-  })
-}
-
-// The value of a speed such as -3/2*sqrt(5).
-fn float_of(speed: Str) -> F64 {
-  var value = if speed.starts_with("-") { -1.0 } else { 1.0 }
-  for factor in speed.trim_prefix("-").split('*') {
-    (above, below) = factor.trim_prefix("sqrt(").trim_suffix(")").cut('/')
-    number = (above.to_float() else panic("digits")) / ((below else "1").to_float() else 0.0)
-    value *= if factor.starts_with("sqrt") { number.sqrt() } else { number }
+// report.tests checks their exact speeds against the model.
+fn checked_motions(sample: Sample, text: Str) -> List<PrintedMotion> {
+  motions = printed_motions(text)
+  expect motions.map(motion => motion.lead) == expected_leads(sample)
+  for motion in motions {
+    expect motion.speeds.keys().is_sorted() and motion.speeds.get(motion.lead) == "1"
   }
 
-  value
+  motions
 }
 
 // A speed that isn't whole is followed by a figure that's within half a unit of its fourth digit.
@@ -118,18 +101,19 @@ fn speed_line(joint: Int, speed: Str, text: Str) -> Text {
   "{exact}  (about {figure})\n"
 }
 
-fn expected_motions(motions: [Motion], printed: Str) -> Text {
+fn expected_motions(sample: Sample, motions: [PrintedMotion], actual: Str) -> Text {
   var text = "  Independent motions: {motions.size}\n"
   for index, motion in motions {
-    text += "    Motion {index + 1}, led by "
-    text += "{if motion.is_driven { "motor" } else { "the unpowered joint" }} J{motion.lead}\n"
-    for joint, speed in motion.speeds { text += speed_line(joint, speed, printed) }
+    leader = if sample.joints[motion.lead].is_motor { "motor" } else { "the unpowered joint" }
+    text += "    Motion {index + 1}, led by {leader} J{motion.lead}\n"
+    for joint, speed in motion.speeds { text += speed_line(joint, speed, actual) }
   }
 
   text
 }
 
-fn expected_formula(joint: Int, is_motor: Bool, motions: [Motion]) -> Text {
+fn expected_formula(sample: Sample, joint: Int, motions: [PrintedMotion]) -> Text {
+  is_motor = sample.joints[joint].is_motor
   if motions.any(motion => motion.lead == joint) {
     return if is_motor { "is a motor" } else { "is not set by the motors" }
   }
@@ -142,20 +126,20 @@ fn expected_formula(joint: Int, is_motor: Bool, motions: [Motion]) -> Text {
   sum = moving.map(motion => "{motion.speeds[joint]}*J{motion.lead}").join(" + ")
   formula = "= {sum}".replace(" 1*", " ").replace("-1*", "-").replace("+ -", "- ")
   if is_motor { return "{formula}  (a motor that has to keep in step)" }
-  if moving.all(motion => motion.is_driven) { return formula }
+  if moving.all(motion => sample.joints[motion.lead].is_motor) { return formula }
   "{formula}  (not set by the motors)"
 }
 
-fn expected_formulas(sample: Sample, motions: [Motion]) -> Text {
+fn expected_formulas(sample: Sample, motions: [PrintedMotion]) -> Text {
   var text = "  Speeds relative to the motors:\n"
-  for index, joint in sample.joints {
-    text += "    J{index} {expected_formula(index, joint.is_motor, motions)}\n"
+  for joint in 0..sample.joints.size {
+    text += "    J{joint} {expected_formula(sample, joint, motions)}\n"
   }
 
   text
 }
 
-fn expected_held_motions(sample: Sample, motions: [Motion]) -> Text {
+fn expected_held_motions(sample: Sample, motions: [PrintedMotion]) -> Text {
   count = sample.held_motion_count()
   var text = "  Motions left when the motors are held: {count}\n"
   for index in motions.size - count..motions.size {
@@ -211,12 +195,12 @@ fn expected_redundant(sample: Sample, loops: [List<Int>]) -> Text {
 
 fn checked_report(sample: Sample) -> Text {
   text = report.of(reader.read(sample.description()))
-  loops = printed_loops(sample, text)
-  motions = printed_motions(sample, text)
+  loops = checked_loops(sample, text)
+  motions = checked_motions(sample, text)
   expected = [
     expected_overview(sample, loops),
     expected_verdict(sample) + expected_latches(sample),
-    expected_motions(motions, text),
+    expected_motions(sample, motions, text),
     expected_formulas(sample, motions),
     expected_held_motions(sample, motions),
     expected_redundant(sample, loops),

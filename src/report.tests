@@ -1,14 +1,10 @@
 import ./model { Sample, SamplePoint, Terms }
+import ./printed {
+  PrintedMotion, Product, printed_motions, read_product, read_sum, read_value, section,
+}
 import ./reader
 
 fn report_on(text: Str) -> Text { of(reader.read(text)) }
-
-// The lines below a heading of the first pose, without their indentation.
-fn section(report: Str, heading: Str) -> List<Text> {
-  (_, some(rest)) = report.cut_text("\n  {heading}") else panic("every pose has each heading")
-  (body, _) = rest.cut_text("\n\n")
-  body.lines()[1..].map(line => "{line.trim()}")
-}
 
 // The crank and the rod are at right angles at first, and then in line.
 fn slider_crank(motors: Str, pin: Str) -> Text {
@@ -127,39 +123,6 @@ test "a latch makes no constraint redundant" {
 
 // The tests below read the printed report back, and put what it says to the model.
 
-fn joint_index(name: Str) -> Int {
-  name.trim_prefix("J").to_int() else panic("it's a sample's joint")
-}
-
-fn residue(digits: Str) -> Int {
-  var value = 0
-  for digit in digits.bytes {
-    value = (model.times(value, 10) + Int(digit - '0')) % model.prime
-  }
-
-  value
-}
-
-// A printed product, such as -3/2*sqrt(5)*J1. Its numbers are taken modulo the model's prime.
-type Product { above: Int = 1, below: Int = 1, radicand: Int = 1, joint: Int? = none }
-
-fn read_product(text: Str) -> Product {
-  var product = Product { above: if text.starts_with("-") { -1 } else { 1 } }
-  for factor in text.trim_prefix("-").split('*') {
-    if factor.starts_with("J") {
-      product.joint = joint_index(factor)
-    } else if factor.strip_prefix("sqrt(") is some(root) {
-      product.radicand = residue(root.trim_suffix(")"))
-    } else {
-      (above, below) = factor.cut('/')
-      product.above *= residue(above)
-      product.below = residue(below else "1")
-    }
-  }
-
-  product
-}
-
 // The model's equation which says that a joint's speed is the sum of these products.
 fn speed_equation(sample: Sample, joint: Int, products: [Product]) -> Terms {
   square = sample.joints[joint].axis.sum(part => part * part)
@@ -182,24 +145,6 @@ fn sum_equation(sample: Sample, quantity: Terms, unit_square: Int, products: [Pr
   terms
 }
 
-type PrintedMotion { lead: Int, speeds: Map<Int, Product> }
-
-fn printed_motions(report: Str) -> List<PrintedMotion> {
-  var motions = List<PrintedMotion>()
-  for line in section(report, "Independent") {
-    words = line.words().list()
-    if words[0] == "Motion" {
-      motions.push(PrintedMotion { lead: joint_index(words[words.size - 1]), speeds: Map() })
-    } else {
-      edit motion = motions[motions.size - 1]
-      product = Product { ..read_product(words[2]), joint: motion.lead }
-      motion.speeds[joint_index(words[0])] = product
-    }
-  }
-
-  motions
-}
-
 test "the printed motions are real, independent and complete" (seed: u64) {
   sample = each(model.sample(seed), model.sample(seed).with_latches(seed))
   report = report_on(sample.description())
@@ -207,8 +152,8 @@ test "the printed motions are real, independent and complete" (seed: u64) {
   expect motions.size == sample.motion_count([])
   for motion in motions {
     equations = List.filled_by(sample.joints.size, joint => {
-      products: List<Product> = if motion.speeds.get(joint) is some(found) { [found] } else { [] }
-      speed_equation(sample, joint, products)
+      speed = motion.speeds.get(joint) else return speed_equation(sample, joint, [])
+      speed_equation(sample, joint, [read_product(speed, motion.lead)])
     })
 
     expect sample.motion_count(equations) == 1
@@ -232,20 +177,12 @@ test "the printed formulas hold in every motion, and say which joints are loose"
     moves_when_held = sample.held_motion_count([[(joint, 1)]]) < held_count
     expect line.contains("not set by the motors") == moves_when_held
     (_, some(rest)) = line.cut_text(" = ") else continue
-    sum = rest.cut_text("  (").0.replace(" + ", " ").replace(" - ", " -")
-    equations.push(speed_equation(sample, joint, sum.words().map(word => read_product(word))))
+    equations.push(speed_equation(sample, joint, read_sum(rest.cut_text("  (").0)))
   }
 
   motion_count = sample.motion_count([])
   expect sample.motion_count(equations) == motion_count
   expect equations.size == sample.joints.size - motion_count
-}
-
-// Reads a value and the figure that may follow it, as a multiple of a joint's speed.
-fn read_value(text: Str, joint: Int) -> Product {
-  (exact, figure) = text.cut_text("  (about ")
-  expect (figure is none) == (exact.to_int() is not none)
-  Product { ..read_product(exact), joint }
 }
 
 fn checked_points(sample: Sample) -> Text {
@@ -338,9 +275,8 @@ fn check_efforts(sample: Sample, motions: [PrintedMotion], lines: [Text]) {
     line = left.remove(0)
     (sum, some(value)) = line.cut_text(" = ") else panic("a leader's line has a value")
     expect sum == "J{index}" or sum.starts_with("J{index} ")
-    terms = sum.replace(" + ", " ").replace(" - ", " -").words().map(word => read_product(word))
-    expect terms == motion.speeds.filter_map((motor, speed) => {
-      if sample.joints[motor].is_motor { Product { ..speed, joint: motor } } else { none }
+    expect read_sum(sum) == motion.speeds.filter_map((motor, speed) => {
+      if sample.joints[motor].is_motor { read_product(speed, motor) } else { none }
     })
 
     if value != "0" { products.push(read_value(value, index)) }  // Zero has no root to cancel.
