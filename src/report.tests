@@ -1,7 +1,7 @@
-import ./model { Sample, SamplePoint, Terms }
-import ./printed {
-  PrintedMotion, Product, printed_motions, read_product, read_sum, read_value, section,
-}
+// Tests reports on linkages that were worked by hand, and what a change to a description may not
+// change in its report. readback.tests checks generated ones against the model.
+import ./model { Sample }
+import ./printed { section }
 import ./reader
 
 fn report_on(text: Str) -> Text { of(reader.read(text)) }
@@ -121,117 +121,6 @@ test "a latch makes no constraint redundant" {
     == ["Loop 1: turn x, turn y, shift z"]
 }
 
-// The tests below read the printed report back, and put what it says to the model.
-
-// The model's equation which says that a joint's speed is the sum of these products.
-fn speed_equation(sample: Sample, joint: Int, products: [Product]) -> Terms {
-  square = sample.joints[joint].axis.sum(part => part * part)
-  sum_equation(sample, [(joint, square)], square, products)
-}
-
-// The model's equation which says that quantity / sqrt(unit_square) is the sum of these products.
-fn sum_equation(sample: Sample, quantity: Terms, unit_square: Int, products: [Product]) -> Terms {
-  squares = sample.joints.map(each => each.axis.sum(part => part * part))
-  var terms = quantity.map(((unknown, value)) => (unknown, -value)), common = 1
-  for product in products {
-    lead = product.joint else continue
-    square = product.radicand * squares[lead] * unit_square
-    expect square.isqrt().pow(2) == square
-    terms = terms.map(((unknown, value)) => (unknown, model.times(value, product.below)))
-    terms.push((lead, model.times(model.times(product.above, common), square.isqrt())))
-    common = model.times(common, product.below)
-  }
-
-  terms
-}
-
-test "the printed motions are real, independent and complete" (seed: u64) {
-  sample = each(model.sample(seed), model.sample(seed).with_latches(seed))
-  report = report_on(sample.description())
-  motions = printed_motions(report)
-  expect motions.size == sample.motion_count([])
-  for motion in motions {
-    equations = List.filled_by(sample.joints.size, joint => {
-      speed = motion.speeds.get(joint) else return speed_equation(sample, joint, [])
-      speed_equation(sample, joint, [read_product(speed, motion.lead)])
-    })
-
-    expect sample.motion_count(equations) == 1
-    expect motions.count(other => other.speeds.has(motion.lead)) == 1
-  }
-
-  held_count = sample.held_motion_count()
-  held =
-    motions.filter(motion => not motion.speeds.any((joint, _) => sample.joints[joint].is_motor))
-  expect held.size == held_count and section(report, "Motions left").size == held_count
-  expect report.contains("Pose sample: controlled") == (held_count == 0)
-  expect report.contains("Pose sample: NOT CONTROLLED") == (held_count > 0)
-}
-
-test "the printed formulas hold in every motion, and say which joints are loose" (seed: u64) {
-  sample = each(model.sample(seed), model.sample(seed).with_latches(seed))
-  lines = section(report_on(sample.description()), "Speeds")
-  held_count = sample.held_motion_count()
-  var equations = List<Terms>()
-  for joint, line in lines {
-    moves_when_held = sample.held_motion_count([[(joint, 1)]]) < held_count
-    expect line.contains("not set by the motors") == moves_when_held
-    (_, some(rest)) = line.cut_text(" = ") else continue
-    equations.push(speed_equation(sample, joint, read_sum(rest.cut_text("  (").0)))
-  }
-
-  motion_count = sample.motion_count([])
-  expect sample.motion_count(equations) == motion_count
-  expect equations.size == sample.joints.size - motion_count
-}
-
-fn checked_points(sample: Sample) -> Text {
-  report = report_on(sample.description())
-  motions = printed_motions(report)
-  held_count = sample.held_motion_count()
-  var lines = section(report, "Points, as seen from link{sample.ground else 0}:")
-  for index, point in sample.points {
-    parts = sample.point_parts(point)
-    is_held = sample.held_motion_count(parts) == held_count
-    expect lines.remove(0) == "P{index}: {if is_held { "held" } else { "NOT HELD" }}"
-
-    var products = List.filled(6, List<Product>())
-    for at, motion in motions {
-      for part, label in ["turn x", "turn y", "turn z", "shift x", "shift y", "shift z"] {
-        value = lines.first()?.strip_prefix("Motion {at + 1}, {label} = ") else continue
-        products[part].push(read_value(value, motion.lead))
-        expect not value.starts_with("0")
-        lines.remove(0)
-      }
-    }
-
-    equations = List.filled_by(6, part => sum_equation(sample, parts[part], 36, products[part]))
-    expect sample.motion_count(equations) == motions.size
-  }
-
-  expect lines == []
-  report
-}
-
-test "each point moves as the model's does, and is held when the model's is" (seed: u64) {
-  sample = model.sample_with_points(seed)
-  _ = checked_points(each(sample, sample.with_latches(seed)))
-}
-
-test "some fixed samples have every kind of point" {
-  reports = List.filled_by(40, seed => checked_points(model.sample_with_points(u64(seed))))
-  expect reports.any(text => text.contains("NOT HELD") and text.contains(": held\n      Motion"))
-  expect reports.any(text => text.contains(": held\n    P"))
-  expect reports.any(text => section(text, "Points").any(line => line.contains("sqrt")))
-}
-
-test "a ground alone changes nothing, and points only add to the end of a pose" (seed: u64) {
-  sample = model.sample_with_points(seed)
-  bare = report_on(model.sample(seed).description())
-  expect report_on(Sample { ..sample, points: [] }.description()) == bare
-  expect report_on(sample.description()).starts_with("{bare}\n  Points, as seen from ")
-}
-
 test "a point on a loose hinge's axis isn't held, since it can turn" {
   report = report_on("""
     links frame wheel
@@ -244,88 +133,6 @@ test "a point on a loose hinge's axis isn't held, since it can turn" {
     """)
 
   expect section(report, "Points") == ["hub: NOT HELD", "Motion 1, turn z = 1"]
-}
-
-// In every motion that leaves the motors still, the loads' power is the sum of those printed.
-fn check_powers(sample: Sample, motions: [PrintedMotion], lines: [Text]) {
-  var products = List<Product>(), left = copy lines
-  for at, motion in motions {
-    value = left.first()?.strip_prefix("Power in motion {at + 1} = ") else continue
-    expect not value.starts_with("0") and not sample.joints[motion.lead].is_motor
-    products.push(read_value(value, motion.lead))
-    left.remove(0)
-  }
-
-  expect left == []
-  equation = sum_equation(sample, sample.load_power(), 36 * 36, products)
-  expect sample.held_motion_count([equation]) == sample.held_motion_count()
-}
-
-// Each line adds up the motors' power in one motion. Together they cancel the loads' in every
-// motion.
-fn check_efforts(sample: Sample, motions: [PrintedMotion], lines: [Text]) {
-  var products = List<Product>(), left = copy lines
-  for index, joint in sample.joints {
-    if not joint.is_motor { continue }
-    if sample.motion_count([[(index, 1)]]) == motions.size {
-      expect left.remove(0) == "J{index} needs no effort  (a motor that can't move)"
-    }
-
-    motion = motions.first_where(each => each.lead == index) else continue
-    line = left.remove(0)
-    (sum, some(value)) = line.cut_text(" = ") else panic("a leader's line has a value")
-    expect sum == "J{index}" or sum.starts_with("J{index} ")
-    expect read_sum(sum) == motion.speeds.filter_map((motor, speed) => {
-      if sample.joints[motor].is_motor { read_product(speed, motor) } else { none }
-    })
-
-    if value != "0" { products.push(read_value(value, index)) }  // Zero has no root to cancel.
-  }
-
-  expect left == []
-  opposite = sample.load_power().map(((unknown, value)) => (unknown, -value))
-  expect sample.motion_count([sum_equation(sample, opposite, 36 * 36, products)]) == motions.size
-}
-
-fn checked_loads(sample: Sample) -> Text {
-  report = report_on(sample.description())
-  (before, rest) = report.cut_text("\n  Loads: ")
-  unloaded = sample.points.map(point => SamplePoint { ..point, force: none, torque: none })
-  expect before == report_on(Sample { ..sample, points: unloaded }.description())
-  expect (rest is none) == sample.points.all(point => point.force is none and point.torque is none)
-  verdict = (rest else return report).lines()[0]
-  held_count = sample.held_motion_count()
-  if sample.held_motion_count([sample.load_power()]) < held_count {
-    expect verdict == "NOT BALANCED"
-    check_powers(sample, printed_motions(report), section(report, "Loads"))
-  } else {
-    expect verdict
-      == if held_count == 0 { "balanced" } else { "balanced, but the pose isn't controlled" }
-    check_efforts(sample, printed_motions(report), section(report, "Loads"))
-  }
-
-  report
-}
-
-test "the efforts cancel the loads' power in the model, whenever any could" (seed: u64) {
-  sample = model.sample_with_loads(seed)
-  _ = checked_loads(each(sample, sample.with_latches(seed)))
-}
-
-test "some fixed samples have every kind of load" {
-  reports = List.filled_by(120, seed => checked_loads(model.sample_with_loads(u64(seed))))
-  endings = reports.map(text => "{text.cut_text("Loads: ").1 else ""}")
-  cases: List<List<Text>> = [
-    ["balanced\n", "sqrt("],
-    ["but the pose isn't controlled", " = 0\n"],
-    ["Power in motion 2", "Power in motion 3"],
-    ["needs no effort", " = "],
-    [" + "],
-    [" - "],
-  ]
-
-  expect cases.filter(parts => not endings.any(text => parts.all(part => text.contains(part))))
-    == []
 }
 
 fn loaded_arm(motors: Str, load: Str) -> List<Text> {
@@ -372,6 +179,28 @@ test "a motor that follows two others is in both of their lines" {
   expect section(report, "Loads") == ["X + 1/2*sqrt(2)*D = -3", "Y - 1/2*sqrt(2)*D = -4"]
 }
 
+fn lone_slider(name: Str, motors: Str) -> Text {
+  "links a b\nslider {name} a b\n{motors}\npose p\n{name} axis 1 0 0"
+}
+
+// The words that the report uses itself are the ones that a name could be mistaken for.
+test "whatever a motor is named, the overview doesn't read as if there were no motor" {
+  unpowered = report_on(lone_slider("S", ""))
+  for word in unpowered.words() {
+    powered = reader.read(lone_slider(word, "motors {word}")) catch _ { continue }
+    expect of(powered).cut_text("\n\n").0 != unpowered.cut_text("\n\n").0
+  }
+}
+
+// These compare the reports on two generated descriptions that differ in one way.
+
+test "a ground alone changes nothing, and points only add to the end of a pose" (seed: u64) {
+  sample = model.sample_with_points(seed)
+  bare = report_on(model.sample(seed).description())
+  expect report_on(Sample { ..sample, points: [] }.description()) == bare
+  expect report_on(sample.description()).starts_with("{bare}\n  Points, as seen from ")
+}
+
 test "a pose's results don't depend on the poses before it, and say how far they apply" (
   seed: u64,
 ) {
@@ -398,17 +227,4 @@ test "a latch changes neither the overview, the redundant constraints nor any ot
   (_, some(latched_part)) = alone.cut_text("\nPose sample") else panic("it has a pose")
   expect report_on("{start}pose a{free_pose}pose b{latched_pose}pose c{free_pose}")
     == "{head}\nPose a{free_part}\nPose b{latched_part}\nPose c{free_part}"
-}
-
-fn lone_slider(name: Str, motors: Str) -> Text {
-  "links a b\nslider {name} a b\n{motors}\npose p\n{name} axis 1 0 0"
-}
-
-// The words that the report uses itself are the ones that a name could be mistaken for.
-test "whatever a motor is named, the overview doesn't read as if there were no motor" {
-  unpowered = report_on(lone_slider("S", ""))
-  for word in unpowered.words() {
-    powered = reader.read(lone_slider(word, "motors {word}")) catch _ { continue }
-    expect of(powered).cut_text("\n\n").0 != unpowered.cut_text("\n\n").0
-  }
 }
