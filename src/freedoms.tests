@@ -1,3 +1,4 @@
+import ./linkages
 import ./loops
 import ./model
 import ./reader
@@ -10,28 +11,14 @@ fn freedoms_of(text: Str) -> Freedoms {
   solve(mechanism.joints, equations, pose.latched_joints())
 }
 
-// The crank is at the origin, the rocker turns about (4, 0), and the coupler joins B to C.
-fn four_bar(motors: Str, b: Str, c: Str) -> Text {
-  found = freedoms_of("""
-    links ground crank coupler rocker
-    hinge A ground crank
-    hinge B crank coupler
-    hinge C coupler rocker
-    hinge D ground rocker
-    motors {motors}
-    pose p
-    A at 0 0 0 axis 0 0 1
-    B at {b} 0 axis 0 0 1
-    C at {c} 0 axis 0 0 1
-    D at 4 0 0 axis 0 0 1
-    """)
-
+fn four_bar_counts(motors: Str, b: Str, c: Str) -> Text {
+  found = freedoms_of(linkages.four_bar(motors, b, c))
   redundant = found.is_redundant.count(is_redundant => is_redundant)
   driven = found.motions.count(motion => motion.is_driven)
   "{driven} driven, {found.motions.size - driven} held, {redundant} redundant"
 }
 
-test four_bar {
+test four_bar_counts {
   "A", "0 1", "4 1"   => "1 driven, 0 held, 3 redundant"
   "A D", "0 1", "4 1" => "1 driven, 0 held, 3 redundant"
   "A", "1 0", "5 0"   => "1 driven, 1 held, 4 redundant"
@@ -42,7 +29,7 @@ test four_bar {
 
 test "a pose that's off a singular one by a hair isn't singular" {
   hair = "0.{"0".repeat(60)}1"
-  expect four_bar("A", "1 {hair}", "5 {hair}") == "1 driven, 0 held, 3 redundant"
+  expect four_bar_counts("A", "1 {hair}", "5 {hair}") == "1 driven, 0 held, 3 redundant"
 }
 
 test "the counts and the verdict match the model's" (seed: u64) {

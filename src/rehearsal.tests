@@ -1,4 +1,5 @@
 import ./elimination { System }
+import ./linkages
 import ./reader
 import ./report
 
@@ -18,20 +19,7 @@ test "a joint's width is one more than the number of motions that it follows" (
 }
 
 test "a four-bar that's flat only modulo the prime is still controlled" {
-  text = report.of(reader.read("""
-    links ground crank coupler rocker
-    hinge A ground crank
-    hinge B crank coupler
-    hinge C coupler rocker
-    hinge D ground rocker
-    motors A
-    pose p
-    A at 0 0 0 axis 0 0 1
-    B at 1 {prime} 0 axis 0 0 1
-    C at 5 {prime} 0 axis 0 0 1
-    D at 4 0 {prime} axis 0 0 1
-    """))
-
+  text = report.of(reader.read(linkages.four_bar("A", "1 {prime}", "5 {prime}", d_z: prime)))
   expect text.contains("Pose p: controlled\n") and text.contains("    D = A\n")
   expect text.ends_with("Loop 1: turn x, turn y, shift z\n")
 }
