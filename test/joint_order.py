@@ -21,18 +21,27 @@ def vault(n):
         for k in range(n):
             panels += [[(a, k), (a, k + 1), (b, k)], [(a, k + 1), (b, k + 1), (b, k)]]
 
-    first, joints, placed = {}, [], []
+    first, joints, placed, rings = {}, [], [], [[] for _ in range(n)]
     for i, (u, v, w) in enumerate(panels):
         for edge in map(tuple, map(sorted, [(u, v), (v, w), (u, w)])):
             if first.setdefault(edge, i) != i:
                 p, q = corner(*edge[0]), corner(*edge[1])
                 axis = [y - x for x, y in zip(p, q)]
-                placed.append(f"h{len(joints)} at {words(p)} axis {words(axis)}")
-                joints.append(f"hinge h{len(joints)} L{first[edge]} L{i}")
+                name = f"h{len(joints)}"
+                placed.append(f"{name} at {words(p)} axis {words(axis)}")
+                joints.append(f"hinge {name} L{first[edge]} L{i}")
+                rings[i // (2 * n)].append(name)
 
-    sides = 0, 3 * n - 2, 3 * n - 1, 3 * n
-    motors = [i for i in range(len(joints)) if i <= 2 * n or (i - 5 * n + 2) % (6 * n - 2) in sides]
-    return joints, [*(f"motors h{i}" for i in motors), "pose open", *placed]
+    # The motors have to lead all the motions. Otherwise the joints that were listed first would
+    # lead some, and each order would have other motions. The first ring is a strip with no loop, so
+    # each of its hinges needs a motor. Each later ring adds two freedoms. It can fold against the
+    # ring before, which its first hinge sets. And it has an end panel that hangs by one hinge,
+    # which is its second in an odd ring and its last in an even one.
+    motors = list(rings[0])
+    for ring in range(1, n):
+        motors += [rings[ring][0], rings[ring][1 if ring % 2 else -1]]
+
+    return joints, [*(f"motors {name}" for name in motors), "pose open", *placed]
 
 
 def motions(report):
@@ -59,13 +68,7 @@ def check(name, joints, rest, orders):
     return len(expected)
 
 
-rng = random.Random(1)
-joints, rest = vault(18)
-orders = {"shuffled": rng.sample(joints, len(joints)), "reversed": joints[::-1]}
-assert check("936 hinges", joints, rest, orders) == 69
-
-
-def drawn_orders(joints):
+def drawn_orders(rng, joints):
     turn, stride = rng.randrange(len(joints)), rng.randint(2, 50)
     blocks = [joints[start : start + stride] for start in range(0, len(joints), stride)]
     return {
@@ -76,16 +79,36 @@ def drawn_orders(joints):
     }
 
 
-# The same goes for any order, at other sizes and with some of the motors latched.
-for n, latch_count in (13, 0), (14, 3), (15, 1):
-    joints, rest = vault(n)
-    motors = [line.split()[1] for line in rest if line.startswith("motors")]
-    latched = rng.sample(motors, latch_count)
-    rest = [f"{line} latched" if line.split()[0] in latched else line for line in rest]
-    count = check(f"{len(joints)} hinges", joints, rest, drawn_orders(joints))
-    assert count == 4 * n - 3 - latch_count
+def check_large_vault(rng):
+    joints, rest = vault(18)
+    orders = {"shuffled": rng.sample(joints, len(joints)), "reversed": joints[::-1]}
+    assert check("936 hinges", joints, rest, orders) == 69
 
-# Latches are listed in the order of their joints, which shouldn't matter either.
-joints, rest = vault(13)
-rest = [f"{line} latched" if " axis " in line else line for line in rest]
-assert check("481 latches", joints, rest, {"reversed": joints[::-1], **drawn_orders(joints)}) == 0
+
+def check_drawn_orders(rng):
+    """The same goes for any order, at other sizes and with some of the motors latched."""
+    for n, latch_count in (13, 0), (14, 3), (15, 1):
+        joints, rest = vault(n)
+        motors = [line.split()[1] for line in rest if line.startswith("motors")]
+        latched = rng.sample(motors, latch_count)
+        rest = [f"{line} latched" if line.split()[0] in latched else line for line in rest]
+        count = check(f"{len(joints)} hinges", joints, rest, drawn_orders(rng, joints))
+        assert count == 4 * n - 3 - latch_count
+
+
+def check_all_latched(rng):
+    """Latches are listed in the order of their joints, which shouldn't matter either."""
+    joints, rest = vault(13)
+    rest = [f"{line} latched" if " axis " in line else line for line in rest]
+    orders = {"reversed": joints[::-1], **drawn_orders(rng, joints)}
+    assert check("481 latches", joints, rest, orders) == 0
+
+
+def main():
+    rng = random.Random(1)
+    check_large_vault(rng)
+    check_drawn_orders(rng)
+    check_all_latched(rng)
+
+
+main()
