@@ -93,6 +93,14 @@ test "the help's example has a latch, a point and a load, and can be run" with s
   })
 }
 
+const readme: [u8] = embed "../README.md"
+
+test "README.md shows the crank's description and its report, whole" {
+  lines = file(each("crank.txt", "crank.out")).lines()
+  block = lines.map(line => if line.is_empty() { "\n" } else { "    {line}\n" }).join("")
+  expect readme.contains("\n\n{block}\n")
+}
+
 test "a reader that goes away ends the tool with 141" with scenarios {
   with_tool(file("four-bar.txt"), () => {
     process = start_command("mechanism.txt")

@@ -1,3 +1,5 @@
+# The linkage of bennett.txt, with a load on its coupler. The second pose has one number that's a
+# little off, which locks the linkage, so that it seems to bear the load with no effort.
 links ground crank coupler rocker
 hinge A ground crank
 hinge B crank coupler
