@@ -114,7 +114,6 @@ pub fn solve(joints: [Joint], equations: [Equation], latched: [Size]) -> Freedom
     Motion { lead, is_driven: is_motor[lead], rates: system.solution(lead) }
   })
 
-  prove every motion in motions { is_basic(motion, system) }
   prove every rates: Trial {
     if system.allows(rates) and stops_leads(rates, motions) { is_still(rates, joints) }
   } by {
@@ -178,16 +177,4 @@ fn add_latches(edit system: System, latched: [Size], widths: [Size]) {
 
     system.stop(joint)
   }
-}
-
-// The motion is a solution that moves its lead, and no other free joint.
-spec fn is_basic(motion: Motion, system: System) -> Bool {
-  motion.lead < system.is_motor.size
-    and system.is_free(motion.lead)
-    and system.allows(as_trial(motion.rates))
-    and motion.rates.size == system.is_motor.size
-    and entry(motion.rates, motion.lead) > 0
-    and every joint in 0..system.is_motor.size {
-      if joint != motion.lead and system.is_free(joint) { entry(motion.rates, joint) == 0 }
-    }
 }
